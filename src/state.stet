@@ -1,0 +1,52 @@
+// The stored data, and the rules that it follows. Rows are kept in memory, and each change is
+// synced to a log on disk before its response is sent.
+import server/private_rows { Private }
+import server/saved_state { Tx }
+import server/store
+
+pub const max_batches = 500
+
+pub type BatchName = Text where it.char_count() <= 200
+
+pub data Batch { name: BatchName, created_at: Moment }
+
+// A batch's key is its owner and its id.
+pub type State { pub batches: store.Table<(Text, Text), Private<Batch>> = store.Table() }
+pub State is store.Tables
+
+pub const database = saved_state.Database<State>.new()
+
+// Deletes a removed member's batches. The library calls it as that member.
+pub fn State.remove_member(edit self, edit tx: Tx, _member_id: Str) {
+  State { batches: _ } = self  // A new table won't compile until it's listed here.
+  _ = @batches.remove_range(:under(tx.user_id))
+}
+
+pub State is saved_state.Stored {
+  keeps_members = true
+
+  // This runs after every change. If a rule is broken, nothing is saved.
+  fn rules(before: State, after: State, edit tx: Tx) {
+    State { batches } = after  // A new table won't compile until it's listed here.
+
+    only_own = batches.all_changes(before.batches, ((owner, _), _, _) => owner == tx.user_id)
+    tx.guard_rule("a builder can add and remove only their own batches", only_own)
+
+    // A batch's owner decides who can read it.
+    true_owner = batches.all_new_values(before.batches, row => row.owner, id => id == tx.user_id)
+    tx.guard_rule("a batch belongs to the builder who uploaded it", true_owner)
+
+    never_edited = batches.all_changes(before.batches, (_, was, now) => {
+      was is none or now is none or was == now
+    })
+
+    tx.guard_rule("a saved batch never changes", never_edited)
+
+    // A request may break this rule, so it has a message, which is sent with a 409.
+    tx.guard_rule(
+      "a builder stays within the quota of batches",
+      batches.count_under(tx.user_id) <= max(max_batches, before.batches.count_under(tx.user_id)),
+      message: "You have too many batches. Delete one first.",
+    )
+  }
+}
