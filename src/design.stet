@@ -1,0 +1,57 @@
+// A stage's design, and the exact tests of which capacitors it can use.
+import ./units { Capacitance, Percent, Ratio }
+
+// The band is for C1/C2, and includes both of its ends. It needn't include 1.
+pub data Design {
+  c1_nominal: Capacitance,
+  c2_nominal: Capacitance,
+  tolerance: Percent,
+  ratio_min: Ratio,
+  ratio_max: Ratio,
+} where c1_nominal > 0 and c2_nominal > 0 and ratio_min <= ratio_max
+
+// The rules, as claims state them. Their arithmetic is exact. A Percent's units are hundredths, and
+// a Ratio's are millionths.
+
+pub spec fn meets_tolerance(value: Capacitance, nominal: Capacitance, tolerance: Percent) -> Bool {
+  nominal.units * (10_000 - tolerance.units) <= value.units * 10_000
+    and value.units * 10_000 <= nominal.units * (10_000 + tolerance.units)
+}
+
+pub spec fn is_usable(design: Design, value: Capacitance) -> Bool {
+  meets_tolerance(value, design.c1_nominal, design.tolerance)
+    or meets_tolerance(value, design.c2_nominal, design.tolerance)
+}
+
+pub spec fn is_good_stage(design: Design, c1: Capacitance, c2: Capacitance) -> Bool {
+  meets_tolerance(c1, design.c1_nominal, design.tolerance)
+    and meets_tolerance(c2, design.c2_nominal, design.tolerance)
+    and design.ratio_min.units * c2.units <= c1.units * 1_000_000
+    and c1.units * 1_000_000 <= design.ratio_max.units * c2.units
+}
+
+fn Design.is_near(self, value: Capacitance, nominal: Capacitance) -> Bool {
+  claim result == meets_tolerance(value, nominal, @tolerance)
+
+  (value.units - nominal.units).abs() * 10_000 <= nominal.units * @tolerance.units
+}
+
+// Whether a part is within tolerance for either position.
+pub fn Design.can_use(self, value: Capacitance) -> Bool {
+  claim result == is_usable(self, value)
+
+  // A shorted or missing part, which reads as 0, is never used.
+  claim if result { value > 0 }
+
+  @is_near(value, @c1_nominal) or @is_near(value, @c2_nominal)
+}
+
+// Whether these two make a stage, in these positions.
+pub fn Design.fits(self, c1: Capacitance, c2: Capacitance) -> Bool {
+  claim result == is_good_stage(self, c1, c2)
+
+  scaled_c1 = i128(c1.units) * 1_000_000
+  @is_near(c1, @c1_nominal)
+    and @is_near(c2, @c2_nominal)
+    and i128(@ratio_min.units) * c2.units <= scaled_c1 <= i128(@ratio_max.units) * c2.units
+}
