@@ -1,0 +1,55 @@
+// Each reading's line, part number and value in tenths of a picofarad.
+fn read(file: [u8]) -> List<(Int, Int?, Int?)> {
+  read_file(file).map(it => (it.line, it.number.map(n => Int(n)), it.value.map(v => v.units)))
+}
+
+test "a header and blank lines are skipped, and still count as lines" {
+  end = each("\n", "\r\n", "\r")
+  file = "\u{feff}Part, Value{end}1,100.5{end} {end}2,10nF"
+  expect read(file) == [(2, 1, 1005), (4, 2, 100_000)]
+}
+
+test "cells may be quoted, padded, or separated by semicolons or tabs" {
+  expect read(each(`"7","100.5"`, " 007 , 100.5 pF ", "7;100.5", "7\t100.5")) == [(1, 7, 1005)]
+}
+
+test "any other header, or one after a part, is an unreadable line" {
+  expect read("id,nF\n1,5\npart,value") == [(1, none, none), (2, 1, 50), (3, none, none)]
+}
+
+test "a line with a bad value keeps its part number" {
+  line = each("7", "7,", "7,OL", "7,100.05", "7,-100", "7,100,5", "7;100,5", "7\t100,5")
+  expect read(line) == [(1, 7, none)]
+}
+
+test "a line with a bad part number has none" {
+  expect read(each(",100", "A7,100", "-7,100", "7.5,100", "1000000000,100")) == [(1, none, 1000)]
+}
+
+test "an open quote or a bad byte spoils only its own line" {
+  file = concat(["1,\"100\n2,1", [0xff, 0], "\n3,100\"\n4,100"])
+  expect read(file) == [(1, none, none), (2, 2, none), (3, none, none), (4, 4, 1000)]
+  expect read_file(file)[1].text == "2,1\u{fffd}\u{fffd}"
+}
+
+expect read_file("x".repeat(1000))[0].text == "x".repeat(80)
+
+test "a file with too many lines is refused, and not cut short" {
+  expect read_file("part,value\n" + "1,1\n\n".repeat(5000)).size == 5000
+  expect read_file("1,1\n".repeat(5001)) fails TooManyLines {}
+}
+
+test "any bytes between two good lines leave those as they are" (noise: List<u8>) {
+  readings = read(concat(["1,100\n", noise, "\n2,200"]))
+  expect readings[0] == (1, 1, 1000)
+  expect readings.last() is some((_, some(2), some(2000)))
+}
+
+test "every line that isn't blank is a reading" (lines: List<List<u8>>) {
+  var file = copy "1,100".bytes
+  for line in lines {
+    file += concat(["\n?", line.filter(b => b != '\n' and b != '\r')])
+  }
+
+  expect read_file(file).map(it => it.line) == List.filled_by(lines.size + 1, i => i + 1)
+}
