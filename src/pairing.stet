@@ -1,0 +1,136 @@
+// Builds as many stages as the parts allow. matching.stet proposes them and isn't proved, so its
+// answer is checked here on every call, and the checks are proved.
+part proofs/pairing
+
+import bitset { BitSet }
+import ./design { Design, is_good_stage }
+import ./matching { Role }
+import ./screening { Part }
+
+pub data Stage { c1: Part, c2: Part }
+
+pub spec fn holds_number(stage: Stage, number: Int) -> Bool {
+  stage.c1.number == number or stage.c2.number == number
+}
+
+pub spec fn uses_no_part_twice(stages: [Stage]) -> Bool {
+  every i, stage in stages {
+    stage.c1.number != stage.c2.number and every j in 0..i {
+      not holds_number(stages[j], stage.c1.number) and not holds_number(stages[j], stage.c2.number)
+    }
+  }
+}
+
+// Whether a builder could make all of these stages at once from these parts.
+pub spec fn can_build(design: Design, parts: [Part], stages: [Stage]) -> Bool {
+  uses_no_part_twice(stages) and every stage in stages {
+    parts.has(stage.c1)
+      and parts.has(stage.c2)
+      and is_good_stage(design, stage.c1.value, stage.c2.value)
+  }
+}
+
+// The parts' numbers have to differ. It's fastest, and pairs the closest values first, if they're
+// sorted by value.
+pub fn best_stages(design: Design, parts: [Part]) -> List<Stage> {
+  proved require parts.all_distinct(part => part.number)
+  claim can_build(design, parts, result)
+  claim every other: List<Stage> {
+    if can_build(design, parts, other) { other.size <= result.size }
+  }
+
+  found = matching.largest(partners(design, parts))
+  stages = stages_of(design, parts, found.mates)
+  if not is_buildable(design, parts, stages) { panic("the search's stages can't be built") }
+  if stage_limit(design, parts, found.roles) != stages.size { panic("more stages may be possible") }
+  stages
+}
+
+// For each part, the others that it makes a stage with, in either position.
+fn partners(design: Design, parts: [Part]) -> List<BitSet> {
+  var sets = List.filled(parts.size, BitSet.new())
+  for i, a in parts {
+    for j, b in parts[..i] {
+      if design.fits(a.value, b.value) or design.fits(b.value, a.value) {
+        sets[i].add(j)
+        sets[j].add(i)
+      }
+    }
+  }
+
+  sets
+}
+
+fn stages_of(design: Design, parts: [Part], mates: [Size?]) -> List<Stage> {
+  var stages = List<Stage>()
+  for at, mate in mates {
+    if mate is some(later) and later > at {
+      (a, b) = (parts[at], parts[later])
+      stages.push(
+        if design.fits(a.value, b.value) { Stage { c1: a, c2: b } } else { Stage { c1: b, c2: a } }
+      )
+    }
+  }
+
+  stages
+}
+
+pub fn Stage.holds(self, part: Part) -> Bool {
+  claim result == holds_number(self, part.number)
+
+  @c1.number == part.number or @c2.number == part.number
+}
+
+fn is_buildable(design: Design, parts: [Part], stages: [Stage]) -> Bool {
+  claim result == can_build(design, parts, stages)
+
+  for at, stage in stages {
+    invariant can_build(design, parts, stages[..at])
+
+    Stage { c1, c2 } = stage
+    if not (parts.has(c1) and parts.has(c2) and design.fits(c1.value, c2.value)) { return false }
+    if c1.number == c2.number { return false }
+    if stages[..at].any(earlier => earlier.holds(c1) or earlier.holds(c2)) { return false }
+  }
+
+  true
+}
+
+// Returns a number of stages that no assignment can exceed, or none if `roles` doesn't show one.
+fn stage_limit(design: Design, parts: [Part], roles: [Role]) -> Int? {
+  claim every other: List<Stage> {
+    if result is some(limit) and can_build(design, parts, other) { other.size <= limit }
+  }
+
+  if not keeps_groups_apart(design, parts, roles) { return none }
+
+  var limit: Int = roles.count(role => role == :hub)
+  for group in 0..roles.size {
+    invariant limit == limit_below(roles, group)
+
+    limit += roles.count(role => role == :in_group(group)) / 2
+  }
+
+  prove every other: List<Stage> {
+    if can_build(design, parts, other) { other.size <= limit }
+  } by {
+    no_assignment_exceeds_the_limit(design, parts, roles, other)
+  }
+
+  limit
+}
+
+fn keeps_groups_apart(design: Design, parts: [Part], roles: [Role]) -> Bool {
+  claim result == is_evidence(design, parts, roles)
+
+  if roles.size != parts.size { return false }
+  for i, role in roles {
+    if role is :in_group(group) and group >= roles.size { return false }
+    for j, other in roles {
+      is_covered = role is :hub or other is :hub or role == other
+      if not is_covered and design.fits(parts[i].value, parts[j].value) { return false }
+    }
+  }
+
+  true
+}

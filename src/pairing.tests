@@ -1,0 +1,85 @@
+import random
+import ./units { Capacitance, Ratio }
+
+// Any value from 10 to 1990 pF is within this design's tolerance.
+fn band(ratio_min: Ratio, ratio_max: Ratio) -> Design {
+  Design { c1_nominal: 1000, c2_nominal: 1000, tolerance: 99, ratio_min, ratio_max }
+}
+
+fn bag(values: [Capacitance]) -> List<Part> {
+  List.filled_by(values.size, i => Part { line: i + 1, number: i + 1, value: values[i] })
+}
+
+// The part numbers of each stage's C1 and C2.
+fn paired(design: Design, values: [Capacitance]) -> List<(Int, Int)> {
+  best_stages(design, bag(values)).map(stage => (Int(stage.c1.number), Int(stage.c2.number)))
+}
+
+expect paired(band(1, 1), []).is_empty() and paired(band(1, 1), [100]).is_empty()
+expect paired(band(1, 1), [100, 100, 100]) == [(1, 2)]
+
+test "the closest two aren't paired if that would cost a stage" {
+  expect paired(band(0.99, 1.01), [1000, 1009, 1009.1, 1018]) == [(1, 2), (3, 4)]
+}
+
+test "the band decides which part is C1" {
+  expect paired(band(2, 2), [100, 200]) == [(2, 1)]
+  expect paired(band(0.5, 0.5), [100, 200]) == [(1, 2)]
+}
+
+test "a band that leaves out 1 gets more stages than pairing from the smallest up" {
+  // 100 with 120 would leave 140 and 150, which are too close.
+  expect paired(band(1.2, 1.4), [100, 120, 140, 150]) == [(3, 1), (4, 2)]
+}
+
+// The most stages that these values, in tenths of a picofarad, can make. It tries every way.
+fn most_stages(values: [Int], makes_stage: fn(Int, Int) -> Bool) -> Int {
+  first = values.first() else return 0
+  var most = most_stages(values[1..], makes_stage)
+  for at in 1..values.size {
+    if makes_stage(first, values[at]) or makes_stage(values[at], first) {
+      most = max(most, 1 + most_stages(values[1..at] + values[at + 1..], makes_stage))
+    }
+  }
+
+  most
+}
+
+test "as many stages are built as by trying every way" (seed: u64) {
+  var rng = random.new(seed)
+  for _ in 0..20 {
+    // The band and the tolerance are in percent, and the values are unsorted, with ties.
+    low = 70 + rng.below(60)
+    (high, tolerance) = (low + rng.below(25), 10 + rng.below(20))
+    c1_nominal = 100 + 10 * rng.below(3)
+    values = List.filled_by(rng.below(11), _ => 80 + rng.below(50))
+    makes = most_stages(values, (c1, c2) => {
+      (c1 - c1_nominal).abs() * 100 <= tolerance * c1_nominal
+        and (c2 - 100).abs() <= tolerance
+        and low * c2 <= 100 * c1 <= high * c2
+    })
+
+    design = Design {
+      c1_nominal: units.Picofarads.units(c1_nominal),
+      c2_nominal: 10,
+      tolerance: units.Hundredths(tolerance),
+      ratio_min: units.Millionths.units(low * 10_000),
+      ratio_max: units.Millionths.units(high * 10_000),
+    }
+
+    expect paired(design, values.map(tenths => Capacitance(units.Picofarads.units(tenths)))).size
+      == makes
+  }
+}
+
+test "the checks refuse a wrong answer from the search" {
+  (design, parts) = (band(1, 1), bag([100, 100, 100, 200]))
+  stage = Stage { c1: parts[0], c2: parts[1] }
+  expect is_buildable(design, parts, [stage])
+  expect not is_buildable(design, parts, [stage, Stage { c1: parts[2], c2: parts[1] }])
+  expect not is_buildable(design, parts, [Stage { c1: parts[0], c2: parts[3] }])
+
+  expect stage_limit(design, parts, [:in_group(0), :in_group(0), :in_group(0), :in_group(3)]) == 1
+  expect stage_limit(design, parts, [:in_group(0), :in_group(0), :in_group(2), :in_group(3)])
+    is none
+}
