@@ -1,0 +1,36 @@
+import ./measurements
+
+const matched = Design {
+  c1_nominal: 1000,
+  c2_nominal: 1000,
+  tolerance: 5,
+  ratio_min: 0.99,
+  ratio_max: 1.01,
+}
+
+// The part numbers in the stages and among the leftovers, and the lines that are set aside.
+fn binned(design: Design, file: Str) -> Text {
+  bins = sort_into_bins(design, measurements.read_file(file))
+  stages = bins.stages.map(stage => (stage.c1.number, stage.c2.number))
+  "{stages} {bins.leftovers.map(part => part.number)} {bins.set_aside.map(it => it.reading.line)}"
+}
+
+test "an unsorted bag goes into stages, leftovers and parts set aside" {
+  file = "1,1040\n2,1018\n3,1000\n4,1100\n5,1009.1\n6,OL\n7,1009\n8,960"
+  expect binned(matched, file) == "[(3, 7), (5, 2)] [1, 8] [4, 6]"
+}
+
+test "two parts that match each other are still set aside if they're out of tolerance" {
+  expect binned(matched, "1,1050\n2,1050.1\n3,1050.1") == "[] [1] [2, 3]"
+}
+
+test "a mixed bag builds a design with two nominal values" {
+  unequal = Design { ..matched, c1_nominal: 2200, ratio_min: 2.19, ratio_max: 2.21 }
+  expect binned(unequal, "1,1nF\n2,2.2nF\n3,1.04nF\n4,2.15nF\n5,1.5nF") == "[(2, 1)] [3, 4] [5]"
+}
+
+test "no design or readings make the checks panic" (design: Design, readings: List<Reading>) {
+  _ = sort_into_bins(design, readings)
+}
+
+expect binned(matched, "") == "[] [] []"

@@ -1,0 +1,27 @@
+part of binning
+
+spec fn is_used(part: Part, stages: [Stage]) -> Bool {
+  any stage in stages { holds_number(stage, part.number) }
+}
+
+proof fn each_stage_takes_two(design: Design, parts: [Part], stages: [Stage]) {
+  require parts.all_distinct(part => part.number), can_build(design, parts, stages)
+  claim parts.count(part => not is_used(part, stages)) == parts.size - 2 * stages.size
+  decreases stages.size
+
+  last = stages.last() else return
+  earlier = stages[..stages.size - 1]
+  each_stage_takes_two(design, parts, earlier)
+  count_differs_at(
+    parts,
+    parts.find(last.c1) else 0,
+    part => not is_used(part, earlier),
+    part => not is_used(part, earlier) and part != last.c1,
+  )
+  count_differs_at(
+    parts,
+    parts.find(last.c2) else 0,
+    part => not is_used(part, earlier) and part != last.c1,
+    part => not is_used(part, stages),
+  )
+}
