@@ -1,0 +1,95 @@
+// Reads the upload form: a design, and a file of measurements.
+import error
+import multipart
+import ./design { Design }
+import ./measurements { Reading, max_lines }
+import ./state { BatchName }
+import ./units { Capacitance, Ratio }
+
+pub data Upload { name: BatchName, target_q: Ratio?, design: Design, readings: List<Reading> }
+
+const file_field = "measurements"
+
+const text_fields: List<Text> = [
+  "name", "target_q", "c1_nominal", "c2_nominal", "tolerance", "ratio_min", "ratio_max",
+]
+
+// Fails with a 400 that names the field at fault, or with 413 if the file has too many lines.
+pub fn read(form: multipart.Form) -> Upload {
+  refuse_unknown_fields(form)
+  fields = form.fields
+  name = BatchName.of(sent(fields, "name") else "")
+  Upload {
+    name: error.check_field("name", name, "must have at most 200 characters"),
+    target_q: if sent(fields, "target_q") is none { none } else { ratio(fields, "target_q") },
+    design: read_design(fields),
+    readings: read_measurements(form),
+  }
+}
+
+// Otherwise a misspelled c2_nominal would give another design, and a second file would be lost.
+fn refuse_unknown_fields(form: multipart.Form) {
+  for (name, _) in form.fields.all {
+    if name == file_field { fail invalid(name, "must be sent as a file") }
+    if not text_fields.has(name) { fail invalid(name, "isn't a field of this form") }
+  }
+
+  for file in form.files {
+    name = file.header.field_name
+    if name != file_field { fail invalid(name, "can't be a file") }
+  }
+}
+
+fn read_design(fields: multipart.Fields) -> Design {
+  c1_nominal = nominal(fields, "c1_nominal")
+  c2_nominal = if sent(fields, "c2_nominal") is none {
+    c1_nominal
+  } else {
+    nominal(fields, "c2_nominal")
+  }
+
+  tolerance = units.read_percent(required(fields, "tolerance")) else fail invalid(
+    "tolerance",
+    "must be a percentage from 0 to 99.99, with at most 2 decimal places",
+  )
+  (ratio_min, ratio_max) = (ratio(fields, "ratio_min"), ratio(fields, "ratio_max"))
+  if ratio_max < ratio_min { fail invalid("ratio_max", "can't be less than ratio_min") }
+  Design { c1_nominal, c2_nominal, tolerance, ratio_min, ratio_max }
+}
+
+fn read_measurements(form: multipart.Form) -> List<Reading> {
+  file = form.file(file_field) else fail invalid(file_field, "is needed")
+  readings = measurements.read_file(file.content) catch _ {
+    fail error.with_field(error.new(413, "may have at most {max_lines} parts"), file_field)
+  }
+
+  if readings.is_empty() { fail invalid(file_field, "has no parts") }
+  readings
+}
+
+fn nominal(fields: multipart.Fields, name: Str) -> Capacitance {
+  if units.read_capacitance(required(fields, name)) is some(value) and value > 0 { return value }
+  fail invalid(
+    name,
+    "must be a capacitance such as 10nF, in whole tenths of a picofarad and above 0",
+  )
+}
+
+fn ratio(fields: multipart.Fields, name: Str) -> Ratio {
+  units.read_ratio(required(fields, name))
+    else fail invalid(name, "must be from 0.000001 to 1000000, with at most 6 decimal places")
+}
+
+fn required(fields: multipart.Fields, name: Str) -> Str {
+  sent(fields, name) else fail invalid(name, "is needed")
+}
+
+// A browser sends an input that was left blank, which counts as missing.
+fn sent(fields: multipart.Fields, name: Str) -> Str? {
+  text = (try fields.get(name)).trim()
+  if text.is_empty() { none } else { text }
+}
+
+fn invalid(field: Str, take reason: error.Sentence) -> error.Error {
+  error.with_field(error.bad_request(reason), field)
+}

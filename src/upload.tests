@@ -1,0 +1,78 @@
+const good_fields: List<(Text, Text)> = [
+  ("c1_nominal", "1nF"),
+  ("tolerance", "5%"),
+  ("ratio_min", "0.99"),
+  ("ratio_max", " 1.01 "),
+]
+
+// Reads a good form, with these fields put in.
+fn upload_with(
+  changes: [(Text, Text)],
+  files: [(Text, Text)] = [("measurements", "1,1000")],
+) -> Upload {
+  fields = Map.of_pairs(good_fields + changes)
+  var parts = List<multipart.Part>()
+  for name, value in fields { parts.push(:field(name, value)) }
+  for (name, content) in files { parts.push(:file(name, "bag.csv", "text/csv", content)) }
+  encoded = multipart.encode(parts)
+  read(multipart.read_with_files(encoded.content_type, encoded.body))
+}
+
+// The status and the field of the refusal.
+fn refusal(changes: [(Text, Text)], files: [(Text, Text)] = [("measurements", "1,1000")]) -> Text {
+  _ = upload_with(changes, files) catch e { return "{e.status} {error.field_of(e)}" }
+  "accepted"
+}
+
+test "C2 has C1's nominal value, unless it's given" {
+  matched = Design {
+    c1_nominal: 1000,
+    c2_nominal: 1000,
+    tolerance: 5,
+    ratio_min: 0.99,
+    ratio_max: 1.01,
+  }
+
+  expect upload_with([]).design == matched
+  expect upload_with([("c2_nominal", "")]).design == matched
+  expect upload_with([("c2_nominal", "470")]).design == Design { ..matched, c2_nominal: 470 }
+}
+
+test "the name and the target Q are optional" {
+  expect upload_with([]) is Upload { name: "", target_q: none, .. }
+  upload = upload_with([("name", "SEM"), ("target_q", "0.707")])
+  expect upload.name == "SEM" and upload.target_q == 0.707
+}
+
+test "a missing or bad field is refused by name" {
+  (field, value) = each(
+    ("c1_nominal", ""),
+    ("c1_nominal", "0"),
+    ("c1_nominal", "100.05"),
+    ("c2_nominal", "0"),
+    ("tolerance", ""),
+    ("tolerance", "100"),
+    ("ratio_min", ""),
+    ("ratio_min", "0"),
+    ("ratio_max", "0.98"),
+    ("ratio_max", "1.0100001"),
+    ("target_q", "high"),
+    ("c2_nomnal", "470"),
+    ("measurements", "1,1000"),
+  )
+  expect refusal([(field, value)]) == "400 {field}"
+}
+
+test "a name has at most 200 characters" {
+  expect refusal([("name", "\u{e9}".repeat(200))]) == "accepted"
+  expect refusal([("name", "e".repeat(201))]) == "400 name"
+}
+
+test "a form needs one file, with 1 to 5,000 parts" {
+  file = ("measurements", "1,1000")
+  expect refusal([], []) == "400 measurements"
+  expect refusal([], [("measurements", "part,value\n")]) == "400 measurements"
+  expect refusal([], [file, ("more", "2,1000")]) == "400 more"
+  expect refusal([], [file, file]).starts_with("400")
+  expect refusal([], [("measurements", "1,1\n".repeat(5001))]) == "413 measurements"
+}
