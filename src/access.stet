@@ -1,10 +1,11 @@
 // Who may do what: a builder may do anything with their own batches, and nothing with anyone
 // else's. Handlers look inside rows only through these functions.
 
+import error
 import server/http
 import server/private_rows { Private, Reader }
 import server/saved_state { Tx }
-import ./state { Batch }
+import ./state { Batch, State }
 
 // Who is asking. The field is private, so that handlers can't read a row themselves.
 pub check Viewer { reader: Reader }
@@ -33,4 +34,10 @@ pub fn read_batch(viewer: Viewer, stored: Private<Batch>) -> read Batch? {
   claim if result is not none { stored.owner == viewer.reader.owner }
 
   stored.read(viewer.reader)
+}
+
+// Someone else's batch gets 404, as if it didn't exist.
+pub fn batch(state: State, viewer: Viewer, id: Str) -> Batch {
+  stored = error.found(state.batches.get(viewer.key(id)))
+  read_batch(viewer, stored) else fail error.not_found()
 }

@@ -1,25 +1,45 @@
 // The routes for each builder's batches.
-import error
-import json { Json }
 import multipart
 import server/http { Created, Reply, Request, Response, SignedIn }
 import server/private_rows { Private }
 import server/verbs { Verbs }
 import ./access
-import ./state { Batch, BatchName, database }
+import ./binning
+import ./state { Batch, database }
+import ./upload { Upload }
+import ./views { BatchView }
 
-pub fn add_routes(edit router: http.Router<Text>) { router.write("POST /batches", create) }
-
-data Summary is Json { id: Text, name: Text, created_at: Moment }
+pub fn add_routes(edit router: http.Router<Text>) {
+  router.with(http.Options { max_body: 1 << 20 }, group => group.write("POST /batches", create))
+  router.read("GET /batches/:id", show)
+}
 
 fn create(caller: SignedIn<Text>, request: Request, form: multipart.Form) -> Response {
-  sent_name = BatchName.of(form.fields.get("name") else "")
-  name = error.check_field("name", sent_name, "must have at most 200 characters")
+  // This comes before the change, so that other writers don't wait for a large bag.
+  (sent, bins) = request.compute(() => {
+    read = upload.read(form)
+    (read, binning.sort_into_bins(read.design, read.readings))
+  })
 
   database.write(request, caller, (state, tx) => {
     id = tx.new_id()
-    batch = Batch { name, created_at: tx.now }
+    batch = Batch {
+      name: sent.name,
+      created_at: tx.now,
+      target_q: sent.target_q,
+      design: sent.design,
+      bins,
+    }
+
+    reply = Created(views.whole(id, batch))
     state.batches.insert(access.writer_for(tx).key(id), Private(tx.user_id, batch))
-    Created(Summary { id, name, created_at: tx.now }).respond()
+    reply.respond()
   })
+}
+
+fn show(caller: SignedIn<Text>, request: Request, id: Str) -> BatchView {
+  database.read(
+    request,
+    state => views.whole(id, access.batch(state, access.viewer_for(caller), id)),
+  )
 }

@@ -20,7 +20,58 @@ fn send(client: TestClient, form: multipart.EncodedForm) -> Reply {
     .call_with_bytes("POST", "/batches", form.body)
 }
 
-fn form_of(name: Str) -> multipart.EncodedForm { multipart.encode([:field("name", name)]) }
+const bag = "part,value\n1,10.05nF\n2,9.70nF\n3,10.01nF\n4,11.2nF\n5,OL\n6,10.40nF\n7,9.75nF\n"
+
+fn form_of(name: Str, file: Str = bag) -> multipart.EncodedForm {
+  multipart.encode([
+    :field("name", name),
+    :field("target_q", "0.707"),
+    :field("c1_nominal", "10nF"),
+    :field("tolerance", "5"),
+    :field("ratio_min", "0.99"),
+    :field("ratio_max", "1.01"),
+    :file("measurements", "bag.csv", "text/csv", file),
+  ])
+}
+
+test "an upload is assigned to stages, and kept across a crash" with scenarios {
+  with_server(() => {
+    ann = sign_up("ann")
+    made = send(ann, form_of("filter"))
+    expect made.status() == 201
+    expect made.json_at("design")
+      == `{"target_q":0.707000,"c1_nominal_pf":10000.0,"c2_nominal_pf":10000.0,`
+        + `"tolerance_percent":5.00,"ratio_min":0.990000,"ratio_max":1.010000}`
+    expect made.json_at("stages")
+      == `[{"stage":1,"c1":{"part":2,"value_pf":9700.0,"line":3},`
+        + `"c2":{"part":7,"value_pf":9750.0,"line":8}},`
+        + `{"stage":2,"c1":{"part":3,"value_pf":10010.0,"line":4},`
+        + `"c2":{"part":1,"value_pf":10050.0,"line":2}}]`
+    expect made.json_at("leftovers") == `[{"part":6,"value_pf":10400.0,"line":7}]`
+    expect made.json_at("set_aside")
+      == `[{"part":4,"value_pf":11200.0,"line":5,"text":"4,11.2nF",`
+        + `"reason":"out_of_tolerance","explanation":"The value is outside the nominal tolerance."},`
+        + `{"part":5,"line":6,"text":"5,OL","reason":"unreadable_value",`
+        + `"explanation":"The rest of the line isn't one value in whole tenths of a picofarad."}]`
+
+    kill()
+    start([])
+    path = "/batches/{made.text_at("id")}"
+    expect ann.get(path).body == made.body
+    expect sign_up("bo").get(path).status() == 404 and anonymous().get(path).status() == 401
+  })
+}
+
+test "a bad upload is refused, and says why" with scenarios {
+  with_server(() => {
+    ann = sign_up("ann")
+    empty = send(ann, form_of("filter", ""))
+    expect empty.status() == 400 and empty.text_at("field") == "measurements"
+    expect send(ann, form_of("filter", "1,1\n".repeat(5001))).status() == 413
+    expect send(ann, form_of("filter", "1".repeat(1 << 20))).status() == 413
+    expect ann.post("/batches", "\{}").status() == 415
+  })
+}
 
 test "a batch is saved once for each idempotency key, even across a crash" with scenarios {
   with_server(() => {

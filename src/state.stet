@@ -3,12 +3,17 @@
 import server/private_rows { Private }
 import server/saved_state { Tx }
 import server/store
+import ./binning { Bins }
+import ./design { Design }
+import ./units { Ratio }
 
 pub const max_batches = 500
 
 pub type BatchName = Text where it.char_count() <= 200
 
-pub data Batch { name: BatchName, created_at: Moment }
+// The bins are saved, and not worked out again, since a later release might pair the parts another
+// way after the builder has soldered them.
+pub data Batch { name: BatchName, created_at: Moment, target_q: Ratio?, design: Design, bins: Bins }
 
 // A batch's key is its owner and its id.
 pub type State { pub batches: store.Table<(Text, Text), Private<Batch>> = store.Table() }

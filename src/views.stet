@@ -1,0 +1,76 @@
+// A batch as JSON. These have their own types, so that a field added to a stored row isn't sent to
+// clients by accident.
+import json { Json }
+import ./screening { Part, Reason }
+import ./state { Batch }
+import ./units { Capacitance, Percent, Ratio }
+
+pub data BatchView {
+  id: Text,
+  name: Text,
+  created_at: Moment,
+  design: DesignView,
+  stages: List<StageView>,
+  leftovers: List<PartView>,
+  set_aside: List<SetAsideView>,
+}
+
+pub BatchView is Json
+
+pub data DesignView {
+  target_q: Ratio?,
+  c1_nominal_pf: Capacitance,
+  c2_nominal_pf: Capacitance,
+  tolerance_percent: Percent,
+  ratio_min: Ratio,
+  ratio_max: Ratio,
+}
+
+pub data StageView { stage: Int, c1: PartView, c2: PartView }
+pub data PartView { part: Int, value_pf: Capacitance, line: Int }
+
+pub data SetAsideView {
+  part: Int?,
+  value_pf: Capacitance?,
+  line: Int,
+  text: Text,
+  reason: Reason,
+  explanation: Text,
+}
+
+pub fn whole(id: Str, batch: Batch) -> BatchView {
+  (design, bins) = (batch.design, batch.bins)
+  BatchView {
+    id,
+    name: batch.name,
+    created_at: batch.created_at,
+    design: DesignView {
+      target_q: batch.target_q,
+      c1_nominal_pf: design.c1_nominal,
+      c2_nominal_pf: design.c2_nominal,
+      tolerance_percent: design.tolerance,
+      ratio_min: design.ratio_min,
+      ratio_max: design.ratio_max,
+    },
+    stages: List.filled_by(bins.stages.size, at => {
+      StageView {
+        stage: at + 1,
+        c1: part_view(bins.stages[at].c1),
+        c2: part_view(bins.stages[at].c2),
+      }
+    }),
+    leftovers: bins.leftovers.map(part_view),
+    set_aside: bins.set_aside.map(aside => SetAsideView {
+      part: aside.reading.number,
+      value_pf: aside.reading.value,
+      line: aside.reading.line,
+      text: aside.reading.text,
+      reason: aside.reason,
+      explanation: aside.reason.explanation,
+    }),
+  }
+}
+
+fn part_view(part: Part) -> PartView {
+  PartView { part: part.number, value_pf: part.value, line: part.line }
+}
