@@ -2,9 +2,11 @@
 import multipart
 import server/http { Created, Reply, Request, Response, SignedIn }
 import server/private_rows { Private }
+import server/sheets
 import server/verbs { Verbs }
 import ./access
 import ./binning
+import ./sheet
 import ./state { Batch, database }
 import ./upload { Upload }
 import ./views { BatchView }
@@ -12,6 +14,7 @@ import ./views { BatchView }
 pub fn add_routes(edit router: http.Router<Text>) {
   router.with(http.Options { max_body: 1 << 20 }, group => group.write("POST /batches", create))
   router.read("GET /batches/:id", show)
+  router.read("GET /batches/:id/sheet.csv", download)
 }
 
 fn create(caller: SignedIn<Text>, request: Request, form: multipart.Form) -> Response {
@@ -42,4 +45,11 @@ fn show(caller: SignedIn<Text>, request: Request, id: Str) -> BatchView {
     request,
     state => views.whole(id, access.batch(state, access.viewer_for(caller), id)),
   )
+}
+
+fn download(caller: SignedIn<Text>, request: Request, id: Str) -> Response {
+  database.read(request, state => {
+    batch = access.batch(state, access.viewer_for(caller), id)
+    sheets.download("batch-{id}.csv", sheet.of(batch.bins))
+  })
 }

@@ -1,4 +1,5 @@
 // These tests run the real server on a simulated network, disk and clock.
+import csv
 import multipart
 import server/access_test { Customer }
 import server/request_search
@@ -59,6 +60,27 @@ test "an upload is assigned to stages, and kept across a crash" with scenarios {
     path = "/batches/{made.text_at("id")}"
     expect ann.get(path).body == made.body
     expect sign_up("bo").get(path).status() == 404 and anonymous().get(path).status() == 401
+  })
+}
+
+test "the sheet shows where each part goes" with scenarios {
+  with_server(() => {
+    ann = sign_up("ann")
+    id = send(ann, form_of("filter")).text_at("id")
+    reply = ann.get("/batches/{id}/sheet.csv")
+    expect reply.header("content-type") == "text/csv; charset=utf-8"
+    expect reply.header("content-disposition").contains("batch-{id}.csv")
+    expect csv.rows(reply.body, ',').map(row => row.join("|")) == [
+      "status|stage|position|part|value_pf|line|reason|text",
+      "assigned|1|C1|2|9700.0|3||",
+      "assigned|1|C2|7|9750.0|8||",
+      "assigned|2|C1|3|10010.0|4||",
+      "assigned|2|C2|1|10050.0|2||",
+      "left over|||6|10400.0|7||",
+      "set aside|||4|11200.0|5|The value is outside the nominal tolerance.|4,11.2nF",
+      "set aside|||5||6|The rest of the line isn't one value in whole tenths of a picofarad.|5,OL",
+    ]
+    expect sign_up("bo").get("/batches/{id}/sheet.csv").status() == 404
   })
 }
 

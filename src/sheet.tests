@@ -1,0 +1,39 @@
+import ./binning
+import ./design { Design }
+import ./measurements
+
+const matched = Design {
+  c1_nominal: 100,
+  c2_nominal: 100,
+  tolerance: 5,
+  ratio_min: 0.99,
+  ratio_max: 1.01,
+}
+
+// The sheet's rows, after its header.
+fn rows_for(file: Str) -> List<List<Text>> {
+  var sheet = of(binning.sort_into_bins(matched, measurements.read_file(file)))
+  csv.rows(sheet.take_text(), ',')[1..]
+}
+
+test "a line that looks like a formula isn't one on the sheet" {
+  expect rows_for("=1+1")[0][7] == "'=1+1"
+}
+
+type Offset = Int where -70 <= it <= 70
+type Line = measured(number: u8, tenths: Offset) | garbled(Text)
+
+test "each line of the file is on the sheet exactly once" (lines: List<Line>) {
+  texts = lines.map(line => match line {
+    :measured(number, tenths) => "{number},{(1000 + tenths) / 10}.{(1000 + tenths) % 10}"
+    :garbled(text) => "?" + text.replace("\n", "").replace("\r", "")
+  })
+
+  rows = rows_for(texts.join("\n"))
+  expect rows.size == lines.size
+  for at, text in texts {
+    row = try rows.first_where(it => it[5] == "{at + 1}")
+    expect row.size == 8 and (row[0] == "set aside") == (row[6] != "")
+    if lines[at] is :measured(_, _) { expect "{row[3]},{row[4]}" == text }
+  }
+}
