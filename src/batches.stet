@@ -1,4 +1,5 @@
 // The routes for each builder's batches.
+import error
 import multipart
 import server/http { Created, Reply, Request, Response, SignedIn }
 import server/private_rows { Private }
@@ -9,12 +10,14 @@ import ./binning
 import ./sheet
 import ./state { Batch, database }
 import ./upload { Upload }
-import ./views { BatchView }
+import ./views { BatchList, BatchView }
 
 pub fn add_routes(edit router: http.Router<Text>) {
   router.with(http.Options { max_body: 1 << 20 }, group => group.write("POST /batches", create))
+  router.read("GET /batches", list)
   router.read("GET /batches/:id", show)
   router.read("GET /batches/:id/sheet.csv", download)
+  router.write("DELETE /batches/:id", delete)
 }
 
 fn create(caller: SignedIn<Text>, request: Request, form: multipart.Form) -> Response {
@@ -40,6 +43,22 @@ fn create(caller: SignedIn<Text>, request: Request, form: multipart.Form) -> Res
   })
 }
 
+type PageSize = Int where 1 <= it <= 100
+data Wanted is http.Query { from: Text = "", limit: PageSize = 50 }
+
+// Ids rise with time, so this lists the newest first.
+fn list(caller: SignedIn<Text>, request: Request, wanted: Wanted) -> BatchList {
+  database.read(request, state => {
+    viewer = access.viewer_for(caller)
+    rows = state.batches.all().under(viewer.builder()).reversed()
+    page = rows.page(wanted.from, wanted.limit, ((_, id), stored) => {
+      views.summary(id, try access.read_batch(viewer, stored))
+    })
+
+    BatchList { batches: page.items, next: page.next }
+  })
+}
+
 fn show(caller: SignedIn<Text>, request: Request, id: Str) -> BatchView {
   database.read(
     request,
@@ -51,5 +70,14 @@ fn download(caller: SignedIn<Text>, request: Request, id: Str) -> Response {
   database.read(request, state => {
     batch = access.batch(state, access.viewer_for(caller), id)
     sheets.download("batch-{id}.csv", sheet.of(batch.bins))
+  })
+}
+
+fn delete(caller: SignedIn<Text>, request: Request, id: Str) -> Response {
+  database.write(request, caller, (state, tx) => {
+    key = access.writer_for(tx).key(id)
+    if not state.batches.has(key) { fail error.not_found() }
+    state.batches.remove(key)
+    http.empty(204)
   })
 }

@@ -1,9 +1,11 @@
 // These tests run the real server on a simulated network, disk and clock.
 import csv
 import multipart
+import tasks
 import server/access_test { Customer }
 import server/request_search
 import server/scenarios { Reply, TestClient, anonymous, as_user, day, kill, start, wait }
+import server/two_worlds
 
 fn with_server(scenario: fn()) { scenarios.run(main, scenario) }
 
@@ -92,6 +94,7 @@ test "a bad upload is refused, and says why" with scenarios {
     expect send(ann, form_of("filter", "1,1\n".repeat(5001))).status() == 413
     expect send(ann, form_of("filter", "1".repeat(1 << 20))).status() == 413
     expect ann.post("/batches", "\{}").status() == 415
+    expect ann.get("/batches").int_at("batches.size") == 0
   })
 }
 
@@ -104,7 +107,53 @@ test "a batch is saved once for each idempotency key, even across a crash" with 
     kill()
     start([])
     expect send(ann, form).text_at("error") == "already_done"
+    expect ann.get("/batches").int_at("batches.size") == 1
     expect send(anonymous(), form).status() == 401
+  })
+}
+
+test "batches are listed in pages, newest first" with scenarios {
+  with_server(() => {
+    ann = sign_up("ann")
+    for name in ["a", "b", "c"] { expect send(ann, form_of(name)).status() == 201 }
+    first = ann.get("/batches?limit=2")
+    expect first.text_at("batches.0.name") == "c" and first.text_at("batches.1.name") == "b"
+    counts = ["stage", "leftover", "set_aside"].map(bin => first.int_at("batches.0.{bin}_count"))
+    expect counts[0] == 2 and counts[1] == 1 and counts[2] == 2
+
+    last = ann.get("/batches?limit=2&from={first.text_at("next")}")
+    expect last.text_at("batches.0.name") == "a" and last.json_at("next") == "null"
+  })
+}
+
+// With `only: []` there are no faults, and just the order of the server's tasks changes.
+test "when two requests delete the same batch, only one succeeds" with scenarios {
+  with_server(() => {
+    ann = sign_up("ann")
+    path = "/batches/{send(ann, form_of("filter")).text_at("id")}"
+    expect sign_up("bo").delete(path).status() == 404
+    statuses = simulate(only: [], () => tasks.map_index(2, _ => ann.delete(path).status()))
+    expect statuses.has(204) and statuses.has(404)
+    expect ann.get(path).status() == 404 and ann.get("{path}/sheet.csv").status() == 404
+  })
+}
+
+// This runs many times, each with a different crash, power loss, full disk or failed sync.
+test "whatever fails, an accepted batch is kept and a retry doesn't save it twice" with scenarios {
+  with_server(() => {
+    (ann, form) = (sign_up("ann"), form_of("filter"))
+    clients = List.filled_by(3, i => ann.with_header("idempotency-key", "key-{i}"))
+    replies = simulate(() => tasks.map_index(3, i => send(clients[i], form)))
+
+    for i, reply in replies {
+      retry = send(clients[i], form)
+      if reply.end is :status(201) {
+        expect ann.get("/batches/{reply.text_at("id")}").body == reply.body
+        expect retry.text_at("error") == "already_done"
+      }
+    }
+
+    expect ann.get("/batches").int_at("batches.size") == 3
   })
 }
 
@@ -124,6 +173,15 @@ test "each route keeps customers apart" with scenarios {
 // a panic or gets a 500.
 test "no sequence of requests breaks a rule" (seed: request_search.Seed) with scenarios {
   request_search.run(with_server, seed, set_up_customer)
+}
+
+// Ann uploads her batch in only one of two worlds, and the others must be sent the same in both.
+test "nobody else can tell that Ann has a batch" with scenarios {
+  two_worlds.run(with_server, worlds => {
+    (ann, bo) = (set_up_customer("ann").people[0], set_up_customer("bo").people[0])
+    form = form_of("secret")
+    _ = worlds.secretly(owner: ann, outsiders: [bo, anonymous()], () => send(ann, form))
+  })
 }
 
 test "an old session needs the password to delete the account" with scenarios {

@@ -38,6 +38,30 @@ pub data SetAsideView {
   explanation: Text,
 }
 
+pub data Summary {
+  id: Text,
+  name: Text,
+  created_at: Moment,
+  stage_count: Int,
+  leftover_count: Int,
+  set_aside_count: Int,
+}
+
+// `next` is the cursor of the following page, or null on the last one.
+pub data BatchList { batches: List<Summary>, next: Text? }
+pub BatchList is Json { writes_null = true }
+
+pub fn summary(id: Str, batch: Batch) -> Summary {
+  Summary {
+    id,
+    name: batch.name,
+    created_at: batch.created_at,
+    stage_count: batch.bins.stages.size,
+    leftover_count: batch.bins.leftovers.size,
+    set_aside_count: batch.bins.set_aside.size,
+  }
+}
+
 pub fn whole(id: Str, batch: Batch) -> BatchView {
   (design, bins) = (batch.design, batch.bins)
   BatchView {
