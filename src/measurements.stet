@@ -48,11 +48,12 @@ fn read_line(line: Int, text: Str) -> Reading {
 
 fn read_number(cell: Str) -> PartNumber? { PartNumber.of(try cell.parse_digits(10)) }
 
-// Returns no cells if the line isn't valid CSV.
+// If the line isn't valid CSV, this returns just its first cell, which may still name the part.
 fn cells_of(line: Str) -> List<Text> {
-  var reader = csv.reader(line, separator_of(line))
+  separator = separator_of(line)
+  var reader = csv.reader(line, separator)
   reader.max_cells = 100
-  _ = reader.next() catch _ { return [] }
+  _ = reader.next() catch _ { return [line.cut(separator).0.trim()] }
   reader.row.map(cell => Text(cell.trim()))
 }
 

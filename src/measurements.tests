@@ -28,7 +28,7 @@ test "a line with a bad part number has none" {
 
 test "an open quote or a bad byte spoils only its own line" {
   file = concat(["1,\"100\n2,1", [0xff, 0], "\n3,100\"\n4,100"])
-  expect read(file) == [(1, none, none), (2, 2, none), (3, none, none), (4, 4, 1000)]
+  expect read(file) == [(1, 1, none), (2, 2, none), (3, 3, none), (4, 4, 1000)]
   expect read_file(file)[1].text == "2,1\u{fffd}\u{fffd}"
 }
 

@@ -6,7 +6,7 @@ import ./units { Capacitance }
 pub data Part { line: Int, number: PartNumber, value: Capacitance }
 
 pub table Reason    | explanation: Str {
-  unreadable_number | "The line doesn't start with a part number."
+  unreadable_number | "The line's first cell isn't a part number."
   unreadable_value  | "The rest of the line isn't one value in whole tenths of a picofarad."
   repeated_number   | "Another line has the same part number."
   out_of_tolerance  | "The value is outside the nominal tolerance."

@@ -36,6 +36,6 @@ test "a repeated number sets aside all of its lines" {
 }
 
 test "a part isn't both usable and set aside when one of its lines is unreadable" {
-  (kept, aside) = screened("7,OL\n7,1000")
+  (kept, aside) = screened("7,{each("OL", `"1000`)}\n7,1000")
   expect kept.is_empty() and aside == [(1, :unreadable_value), (2, :repeated_number)]
 }
