@@ -13,7 +13,11 @@ import ./upload { Upload }
 import ./views { BatchList, BatchView }
 
 pub fn add_routes(edit router: http.Router<Text>) {
-  router.with(http.Options { max_body: 1 << 20 }, group => group.write("POST /batches", create))
+  // The slowest bags take about a second, which is well over the default limit.
+  router.with(
+    http.Options { max_body: 1 << 20, cpu: 10s },
+    group => group.write("POST /batches", create),
+  )
   router.read("GET /batches", list)
   router.read("GET /batches/:id", show)
   router.read("GET /batches/:id/sheet.csv", download)

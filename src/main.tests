@@ -160,7 +160,7 @@ test "whatever fails, an accepted batch is kept and a retry doesn't save it twic
 // The tests that take this find each route by themselves.
 fn set_up_customer(name: Str) -> Customer {
   (owner, spare) = (sign_up(name), log_in(name))
-  expect send(owner, form_of("{name}'s filter")).status() == 201
+  expect send(owner, form_of("{name}'s filter", bag + "{name}'s note")).status() == 201
   Customer { people: [owner], leavers: [(spare, spare.new_request("POST", "/logout", ""))] }
 }
 
