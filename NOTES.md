@@ -19,3 +19,22 @@
 5. Every part that I upload is on the sheet once: in a stage, left over, or set aside with a reason.
 6. A batch that was accepted stays as it was until I delete it, so the sheet on my bench stays right.
 7. Nobody else can see or delete my batches.
+
+## Other rules
+- Of the assignments with the most stages, any may be chosen. It doesn't aim for the band's middle.
+- Stages are numbered from 1, in order of their smaller value. If both orders fit, the smaller part
+  is C1. Leftovers and parts set aside are in the file's order.
+- A value at either end of the tolerance is inside it. The tolerance is from 0 to 99.99%.
+- A part number is a whole number from 0 to 999,999,999, and 007 is 7.
+- A capacitance is at most 1 F, with a decimal point, and no sign or exponent. A unit may be in
+  either case, and may leave out its F. A ratio or a target Q is from 0.000001 to 1,000,000.
+- The file is UTF-8, with any line ending. A line's two cells are separated by a comma, a semicolon
+  or a tab, and may be quoted. A line with a third cell is unreadable, since `7,100,5` may mean 100.5.
+- Only blank lines and a first line of `part,value` are skipped. Any other header is set aside.
+- A line that's set aside gets one reason, the first of `unreadable_number`, `unreadable_value`,
+  `repeated_number` and `out_of_tolerance` that applies. The first 80 bytes of its text are kept.
+- An upload is refused with 400 if it has no parts, a bad field, an unknown field or a name of over
+  200 characters. It gets 413 if it's too large, and 409 at the quota. A blank field counts as missing.
+- A batch with no stages is still saved, so that its reasons can be read.
+- Repeating an upload with the same `idempotency-key` saves nothing, and gets 409.
+- Anyone may sign up. Someone else's batch gets 404.
