@@ -58,6 +58,8 @@ pub fn sort_into_bins(design: Design, readings: [Reading]) -> Bins {
   leftovers = screened.parts.filter(part => not stages.any(stage => stage.holds(part)))
 
   proof each_stage_takes_two(design, screened.parts, stages)
+
+  // Screening keeps every part that any assignment could use, so it costs no stage.
   prove every other: List<Stage> {
     if is_assignment(design, readings, other) { can_build(design, by_value, other) }
   }

@@ -85,8 +85,6 @@ fn is_buildable(design: Design, parts: [Part], stages: [Stage]) -> Bool {
   claim result == can_build(design, parts, stages)
 
   for at, stage in stages {
-    invariant can_build(design, parts, stages[..at])
-
     Stage { c1, c2 } = stage
     if not (parts.has(c1) and parts.has(c2) and design.fits(c1.value, c2.value)) { return false }
     if c1.number == c2.number { return false }

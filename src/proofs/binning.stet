@@ -1,3 +1,4 @@
+// Why the bins add up: each stage takes exactly two parts out of the leftovers.
 part of binning
 
 spec fn is_used(part: Part, stages: [Stage]) -> Bool {
