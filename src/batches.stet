@@ -33,14 +33,7 @@ fn create(caller: SignedIn<Text>, request: Request, form: multipart.Form) -> Res
 
   database.write(request, caller, (state, tx) => {
     id = tx.new_id()
-    batch = Batch {
-      name: sent.name,
-      created_at: tx.now,
-      target_q: sent.target_q,
-      design: sent.design,
-      bins,
-    }
-
+    batch = Batch(sent, bins, tx.now)
     reply = Created(views.whole(id, batch))
     state.batches.insert(access.writer_for(tx).key(id), Private(tx.user_id, batch))
     reply.respond()

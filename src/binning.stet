@@ -2,7 +2,7 @@
 part proofs/binning
 
 import ./design { Design, is_good_stage, is_usable }
-import ./measurements { Reading }
+import ./measurements { PartNumber, Reading }
 import ./pairing { Stage, can_build, holds_number, uses_no_part_twice }
 import ./screening { Part, SetAside, applies, is_read_from }
 
@@ -33,24 +33,60 @@ pub spec fn is_listed(reading: Reading, bins: Bins) -> Bool {
     or (any aside in bins.set_aside { aside.reading == reading })
 }
 
+// Whether a builder could solder these stages as they're listed. Unlike `is_assignment`, it doesn't
+// need the file, which isn't kept.
+pub spec fn is_sound(design: Design, bins: Bins) -> Bool {
+  uses_no_part_twice(bins.stages)
+    and (every stage in bins.stages { is_good_stage(design, stage.c1.value, stage.c2.value) })
+    and (every part in bins.leftovers { not is_staged(part.number, bins.stages) })
+    and every aside in bins.set_aside {
+      if aside.reading.number is some(number) { not is_staged(number, bins.stages) }
+    }
+}
+
+pub spec fn is_staged(number: Int, stages: [Stage]) -> Bool {
+  any stage in stages { holds_number(stage, number) }
+}
+
+// This runs on each saved batch at startup, so it mustn't compare every two parts as `is_sound`
+// does.
+pub fn Bins.suits(self, design: Design) -> Bool {
+  claim result == is_sound(design, self)
+
+  var staged = Set<PartNumber>()
+  for at, stage in @stages {
+    invariant every number: PartNumber { staged.has(number) == is_staged(number, @stages[..at]) }
+    invariant uses_no_part_twice(@stages[..at])
+
+    if not design.fits(stage.c1.value, stage.c2.value) { return false }
+    if not staged.add(stage.c1.number) or not staged.add(stage.c2.number) { return false }
+  }
+
+  not @leftovers.any(part => staged.has(part.number))
+    and not @set_aside.any(aside => aside.reading.number is some(number) and staged.has(number))
+}
+
+// Whether these bins are a right answer for this file.
+pub spec fn is_sorting_of(design: Design, readings: [Reading], bins: Bins) -> Bool {
+  is_sound(design, bins)
+    and is_assignment(design, readings, bins.stages)
+    and (every other: List<Stage> {
+      if is_assignment(design, readings, other) { other.size <= bins.stages.size }
+    })
+    // Each reading is listed, and there's no room for one to be listed twice.
+    and (every reading in readings { is_listed(reading, bins) })
+    and 2 * bins.stages.size + bins.leftovers.size + bins.set_aside.size == readings.size
+    // A builder who takes a leftover from the drawer gets a good part.
+    and (every part in bins.leftovers {
+      is_in_file(part, readings) and is_usable(design, part.value)
+    })
+    and every aside in bins.set_aside {
+      readings.has(aside.reading) and applies(aside.reason, aside.reading, design, readings)
+    }
+}
+
 pub fn sort_into_bins(design: Design, readings: [Reading]) -> Bins {
-  claim is_assignment(design, readings, result.stages)
-  claim every other: List<Stage> {
-    if is_assignment(design, readings, other) { other.size <= result.stages.size }
-  }
-
-  // Each reading is listed, and there's no room for one to be listed twice.
-  claim every reading in readings { is_listed(reading, result) }
-  claim 2 * result.stages.size + result.leftovers.size + result.set_aside.size == readings.size
-
-  // A builder who takes a leftover from the drawer gets a good part, which no stage needs.
-  claim every part in result.leftovers {
-    is_in_file(part, readings)
-      and is_usable(design, part.value)
-      and every stage in result.stages { not holds_number(stage, part.number) }
-  }
-
-  claim every aside in result.set_aside { applies(aside.reason, aside.reading, design, readings) }
+  claim is_sorting_of(design, readings, result)
 
   screened = screening.screen(design, readings)
   by_value = screened.parts.sorted_by(part => part.value)

@@ -29,8 +29,31 @@ test "a mixed bag builds a design with two nominal values" {
   expect binned(unequal, "1,1nF\n2,2.2nF\n3,1.04nF\n4,2.15nF\n5,1.5nF") == "[(2, 1)] [3, 4] [5]"
 }
 
-test "no design or readings make the checks panic" (design: Design, readings: List<Reading>) {
-  _ = sort_into_bins(design, readings)
+test "any design and readings give bins that can be saved" (
+  design: Design,
+  readings: List<Reading>,
+) {
+  expect sort_into_bins(design, readings).suits(design)
+}
+
+test "bins that would spoil a filter don't suit their design" {
+  bins = sort_into_bins(matched, measurements.read_file("1,1000\n2,1005\n3,1040\n4,OL"))
+  (stage, spare, aside) = (bins.stages[0], bins.leftovers[0], bins.set_aside[0])
+  expect bins.suits(matched)
+
+  expect not bins.suits(Design { ..matched, ratio_min: 1 })
+  expect not bins.suits(Design { ..matched, tolerance: 0.4 })
+  spoiled = each(
+    Bins { ..bins, stages: [stage, stage] },
+    Bins { ..bins, stages: [Stage { c1: stage.c1, c2: stage.c1 }] },
+    Bins { ..bins, stages: [Stage { c1: stage.c1, c2: spare }], leftovers: [] },
+    Bins { ..bins, leftovers: [stage.c2] },
+    Bins {
+      ..bins,
+      set_aside: [SetAside { ..aside, reading: Reading { ..aside.reading, number: 1 } }],
+    },
+  )
+  expect not spoiled.suits(matched)
 }
 
 expect binned(matched, "") == "[] [] []"

@@ -44,6 +44,8 @@ pub fn screen(design: Design, readings: [Reading]) -> Screened {
     any reading in readings { is_read_from(part, reading) }
   }
 
+  claim every aside in result.set_aside { readings.has(aside.reading) }
+
   // A reading is set aside only for a true reason.
   claim every aside in result.set_aside { applies(aside.reason, aside.reading, design, readings) }
 

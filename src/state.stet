@@ -6,14 +6,34 @@ import server/store
 import ./binning { Bins }
 import ./design { Design }
 import ./units { Ratio }
+import ./upload { BatchName, Upload }
 
 pub const max_batches = 500
 
-pub type BatchName = Text where it.char_count() <= 200
-
 // The bins are saved, and not worked out again, since a later release might pair the parts another
 // way after the builder has soldered them.
-pub data Batch { name: BatchName, created_at: Moment, target_q: Ratio?, design: Design, bins: Bins }
+pub type Batch {
+  pub readonly name: BatchName,
+  pub readonly created_at: Moment,
+  pub readonly target_q: Ratio?,
+  pub readonly design: Design,
+  pub readonly bins: Bins,
+}
+  // No part is in two stages, every stage is within tolerance and this design's band, and no part
+  // that's left over or set aside is in a stage.
+  claim @bins.suits(@design)
+
+pub Batch is store.Row
+
+pub fn Batch.new(upload: Upload, bins: Bins, created_at: Moment) -> Batch {
+  require bins.suits(upload.design)
+
+  // A batch doesn't keep its file, so the rules that need it are proved here, of every caller.
+  proved require binning.is_sorting_of(upload.design, upload.readings, bins)
+  claim result.design == upload.design and result.bins == bins
+
+  Batch { name: upload.name, created_at, target_q: upload.target_q, design: upload.design, bins }
+}
 
 // A batch's key is its owner and its id.
 pub type State { pub batches: store.Table<(Text, Text), Private<Batch>> = store.Table() }

@@ -14,8 +14,8 @@ fn is_allowed(user_id: Str, make_edit: fn(edit State)) -> Bool {
 
 fn batch_of(owner: Str, name: BatchName) -> Private<Batch> {
   design = Design { c1_nominal: 100, c2_nominal: 100, tolerance: 5, ratio_min: 1, ratio_max: 1 }
-  bins = Bins { stages: [], leftovers: [], set_aside: [] }
-  Private(owner, Batch { name, created_at: Moment.epoch(), target_q: none, design, bins })
+  upload = Upload { name, target_q: none, design, readings: [] }
+  Private(owner, Batch(upload, binning.sort_into_bins(design, []), Moment.epoch()))
 }
 
 fn add_batch(edit state: State, owner: Str, number: Int) {

@@ -3,8 +3,9 @@ import error
 import multipart
 import ./design { Design }
 import ./measurements { Reading, max_lines }
-import ./state { BatchName }
 import ./units { Capacitance, Ratio }
+
+pub type BatchName = Text where it.char_count() <= 200
 
 pub data Upload { name: BatchName, target_q: Ratio?, design: Design, readings: List<Reading> }
 

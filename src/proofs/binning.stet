@@ -1,13 +1,9 @@
 // Why the bins add up: each stage takes exactly two parts out of the leftovers.
 part of binning
 
-spec fn is_used(part: Part, stages: [Stage]) -> Bool {
-  any stage in stages { holds_number(stage, part.number) }
-}
-
 proof fn each_stage_takes_two(design: Design, parts: [Part], stages: [Stage]) {
   require parts.all_distinct(part => part.number), can_build(design, parts, stages)
-  claim parts.count(part => not is_used(part, stages)) == parts.size - 2 * stages.size
+  claim parts.count(part => not is_staged(part.number, stages)) == parts.size - 2 * stages.size
   decreases stages.size
 
   last = stages.last() else return
@@ -16,13 +12,13 @@ proof fn each_stage_takes_two(design: Design, parts: [Part], stages: [Stage]) {
   count_differs_at(
     parts,
     parts.find(last.c1) else 0,
-    part => not is_used(part, earlier),
-    part => not is_used(part, earlier) and part != last.c1,
+    part => not is_staged(part.number, earlier),
+    part => not is_staged(part.number, earlier) and part != last.c1,
   )
   count_differs_at(
     parts,
     parts.find(last.c2) else 0,
-    part => not is_used(part, earlier) and part != last.c1,
-    part => not is_used(part, stages),
+    part => not is_staged(part.number, earlier) and part != last.c1,
+    part => not is_staged(part.number, stages),
   )
 }
