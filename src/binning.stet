@@ -2,9 +2,11 @@
 part proofs/binning
 
 import ./design { Design, is_good_stage, is_usable }
-import ./measurements { PartNumber, Reading }
+import ./measurements { Reading }
 import ./pairing { Stage, can_build, holds_number, uses_no_part_twice }
 import ./screening { Part, SetAside, applies, is_read_from }
+
+const part_number_count = 1_000_000_000
 
 // A leftover is a good part with no partner. The stages are in order of their smaller value, and
 // the other lists are in the file's order.
@@ -53,16 +55,20 @@ pub spec fn is_staged(number: Int, stages: [Stage]) -> Bool {
 pub fn Bins.suits(self, design: Design) -> Bool {
   claim result == is_sound(design, self)
 
-  var staged = Set<PartNumber>()
-  for at, stage in @stages {
-    invariant every number: PartNumber { staged.has(number) == is_staged(number, @stages[..at]) }
-    invariant uses_no_part_twice(@stages[..at])
+  // Proofs about the store need to see that this returns. So it has no loop, and the set can't fill
+  // up.
+  if @stages.size > part_number_count {
+    proof if uses_no_part_twice(@stages) {
+      pigeonhole_in_range(@stages, stage => stage.c1.number, 0, part_number_count)
+    }
 
-    if not design.fits(stage.c1.value, stage.c2.value) { return false }
-    if not staged.add(stage.c1.number) or not staged.add(stage.c2.number) { return false }
+    return false
   }
 
-  not @leftovers.any(part => staged.has(part.number))
+  staged = Set.of(@stages.map(stage => stage.c1.number) + @stages.map(stage => stage.c2.number))
+  staged.size == 2 * @stages.size
+    and @stages.all(stage => design.fits(stage.c1.value, stage.c2.value))
+    and not @leftovers.any(part => staged.has(part.number))
     and not @set_aside.any(aside => aside.reading.number is some(number) and staged.has(number))
 }
 

@@ -26,8 +26,6 @@ pub type Batch {
 pub Batch is store.Row
 
 pub fn Batch.new(upload: Upload, bins: Bins, created_at: Moment) -> Batch {
-  require bins.suits(upload.design)
-
   // A batch doesn't keep its file, so the rules that need it are proved here, of every caller.
   proved require binning.is_sorting_of(upload.design, upload.readings, bins)
   claim result.design == upload.design and result.bins == bins
@@ -55,17 +53,20 @@ pub State is saved_state.Stored {
     State { batches } = after  // A new table won't compile until it's listed here.
 
     only_own = batches.all_changes(before.batches, ((owner, _), _, _) => owner == tx.user_id)
-    tx.guard_rule("a builder can add and remove only their own batches", only_own)
+    kept_only_own = tx.keeps_rule("a builder can add and remove only their own batches", only_own)
+    proved require kept_only_own
 
     // A batch's owner decides who can read it.
     true_owner = batches.all_new_values(before.batches, row => row.owner, id => id == tx.user_id)
-    tx.guard_rule("a batch belongs to the builder who uploaded it", true_owner)
+    kept_true_owner = tx.keeps_rule("a batch belongs to the builder who uploaded it", true_owner)
+    proved require kept_true_owner
 
     never_edited = batches.all_changes(before.batches, (_, was, now) => {
       was is none or now is none or was == now
     })
 
-    tx.guard_rule("a saved batch never changes", never_edited)
+    kept_never_edited = tx.keeps_rule("a saved batch never changes", never_edited)
+    proved require kept_never_edited
 
     // A request may break this rule, so it has a message, which is sent with a 409.
     tx.guard_rule(
