@@ -3,25 +3,114 @@ import csv
 import ./binning { Bins }
 import ./screening { Part, SetAside }
 
+const header: List<Text> = [
+  "status", "stage", "position", "part", "value_pf", "line", "reason", "text",
+]
+
+// Whether the rows show each stage's C1 and C2, then the leftovers, then what's set aside, and no
+// more.
+spec fn shows_bins(rows: [List<Text>], bins: Bins) -> Bool {
+  first_leftover = 2 * bins.stages.size
+  first_aside = first_leftover + bins.leftovers.size
+  rows.size == first_aside + bins.set_aside.size
+    and (every at, stage in bins.stages {
+      shows_part(rows[2 * at], "assigned", signed_decimal(at + 1), "C1", stage.c1)
+        and shows_part(rows[2 * at + 1], "assigned", signed_decimal(at + 1), "C2", stage.c2)
+    })
+    and (every at, part in bins.leftovers {
+      shows_part(rows[first_leftover + at], "left over", "", "", part)
+    })
+    and every at, aside in bins.set_aside { shows_aside(rows[first_aside + at], aside) }
+}
+
+spec fn shows_part(row: [Text], status: [u8], stage: [u8], position: [u8], part: Part) -> Bool {
+  row.size == 8
+    and row[0] == status
+    and row[1] == stage
+    and row[2] == position
+    and row[3] == signed_decimal(part.number)
+    and row[4] == fixed_point_text(part.value.units, 1)
+    and row[5] == signed_decimal(part.line)
+    and row[6] == ""
+    and row[7] == ""
+}
+
+spec fn shows_aside(row: [Text], aside: SetAside) -> Bool {
+  reading = aside.reading
+  row.size == 8
+    and row[0] == "set aside"
+    and row[1] == ""
+    and row[2] == ""
+    and (if reading.number is some(number) {
+      row[3] == signed_decimal(number)
+    } else {
+      row[3] == ""
+    })
+    and (if reading.value is some(value) {
+      row[4] == fixed_point_text(value.units, 1)
+    } else {
+      row[4] == ""
+    })
+    and row[5] == signed_decimal(reading.line)
+    and row[6] == aside.reason.explanation
+    and row[7] == reading.text
+}
+
 pub fn of(bins: Bins) -> csv.Writer {
+  // A CSV reader finds just the header and these rows, apart from the marks that stop formulas.
+  claim csv.is_written_table(result.pending_text(), [header] + rows_of(bins), ',', true)
+
+  write([header] + rows_of(bins))
+}
+
+fn write(rows: [List<Text>]) -> csv.Writer {
+  proved require every row in rows { row.size > 0 }
+  claim csv.is_written_table(result.pending_text(), rows, ',', true)
+
   // The last column is the builder's own text, which a spreadsheet mustn't run or convert.
   var sheet = csv.Writer.for_people(',', List.filled(7, csv.ColumnFormat.general) + [:words])
-  sheet.write_row(["status", "stage", "position", "part", "value_pf", "line", "reason", "text"])
-  for at, stage in bins.stages {
-    sheet.write_row(part_row("assigned", "{at + 1}", "C1", stage.c1))
-    sheet.write_row(part_row("assigned", "{at + 1}", "C2", stage.c2))
+  for at, row in rows {
+    invariant sheet.escapes_formulas() and sheet.separator_byte() == ','
+    invariant csv.is_written_table(sheet.pending_text(), rows[..at], ',', true)
+
+    spec before = sheet
+    sheet.write_row(row)
+    proof csv.written_table_grows(sheet.pending_text(), before.pending_text(), rows, at, sheet)
   }
 
-  for part in bins.leftovers { sheet.write_row(part_row("left over", "", "", part)) }
-  for aside in bins.set_aside { sheet.write_row(set_aside_row(aside)) }
   sheet
 }
 
+fn rows_of(bins: Bins) -> List<List<Text>> {
+  claim shows_bins(result, bins)
+  claim every row in result { row.size == 8 }
+
+  var rows = List<List<Text>>()
+  for at, stage in bins.stages {
+    invariant rows.size == 2 * at
+    invariant every i in 0..at {
+      shows_part(rows[2 * i], "assigned", signed_decimal(i + 1), "C1", bins.stages[i].c1)
+        and shows_part(rows[2 * i + 1], "assigned", signed_decimal(i + 1), "C2", bins.stages[i].c2)
+    }
+
+    rows.push(part_row("assigned", "{at + 1}", "C1", stage.c1))
+    rows.push(part_row("assigned", "{at + 1}", "C2", stage.c2))
+  }
+
+  rows
+    + bins.leftovers.map(part => part_row("left over", "", "", part))
+    + bins.set_aside.map(set_aside_row)
+}
+
 fn part_row(status: Str, stage: Str, position: Str, part: Part) -> List<Text> {
+  claim shows_part(result, status, stage, position, part)
+
   [status, stage, position, "{part.number}", "{part.value}", "{part.line}", "", ""]
 }
 
 fn set_aside_row(aside: SetAside) -> List<Text> {
+  claim shows_aside(result, aside)
+
   reading = aside.reading
   number = reading.number.map(it => "{it}") else ""
   value = reading.value.map(it => "{it}") else ""

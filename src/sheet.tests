@@ -1,3 +1,4 @@
+import ./bags
 import ./binning
 import ./design { Design }
 import ./measurements
@@ -36,4 +37,32 @@ test "each line of the file is on the sheet exactly once" (lines: List<Line>) {
     expect row.size == 8 and (row[0] == "set aside") == (row[6] != "")
     if lines[at] is :measured(_, _) { expect "{row[3]},{row[4]}" == text }
   }
+}
+
+fn cells_for(part: Part) -> Text {
+  "{part.number}|{bags.picofarads(part.value.units)}|{part.line}"
+}
+
+test "the sheet has each stage's number and its parts in their positions, and then the rest" (
+  seed: u64,
+) {
+  bag = bags.draw(seed)
+  bins = binning.sort_into_bins(bag.design, measurements.read_file(bag.file()))
+  var expected: List<Text> = ["status|stage|position|part|value_pf|line|reason|text"], number = 0
+  for stage in bins.stages {
+    number += 1
+    expected.push("assigned|{number}|C1|{cells_for(stage.c1)}||")
+    expected.push("assigned|{number}|C2|{cells_for(stage.c2)}||")
+  }
+
+  for part in bins.leftovers { expected.push("left over|||{cells_for(part)}||") }
+  for aside in bins.set_aside {
+    line = bag.lines[aside.reading.line - 1]
+    cells = "{line.number.map(it => "{it}") else ""}|{line.tenths.map(bags.picofarads) else ""}"
+    expected.push("set aside|||{cells}|{aside.reading.line}|{aside.reason.explanation}|{line.text}")
+  }
+
+  var sheet = of(bins)
+  rows = csv.rows(sheet.take_text(), ',')
+  expect rows.map(row => row.map(cell => csv.unescape_formula(cell)).join("|")) == expected
 }

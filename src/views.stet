@@ -1,7 +1,7 @@
 // A batch as JSON. These have their own types, so that a field added to a stored row isn't sent to
 // clients by accident.
 import json { Json }
-import ./screening { Part, Reason }
+import ./screening { Part, Reason, SetAside }
 import ./state { Batch }
 import ./units { Capacitance, Percent, Ratio }
 
@@ -62,7 +62,35 @@ pub fn summary(id: Str, batch: Batch) -> Summary {
   }
 }
 
+spec fn shows_part(view: PartView, part: Part) -> Bool {
+  view.part == part.number and view.value_pf == part.value and view.line == part.line
+}
+
+spec fn shows_aside(view: SetAsideView, aside: SetAside) -> Bool {
+  view.part == aside.reading.number
+    and view.value_pf == aside.reading.value
+    and view.line == aside.reading.line
+    and view.text == aside.reading.text
+    and view.reason == aside.reason
+}
+
 pub fn whole(id: Str, batch: Batch) -> BatchView {
+  claim result.stages.size == batch.bins.stages.size and every at, stage in batch.bins.stages {
+    result.stages[at].stage == at + 1
+      and shows_part(result.stages[at].c1, stage.c1)
+      and shows_part(result.stages[at].c2, stage.c2)
+  }
+
+  claim result.leftovers.size == batch.bins.leftovers.size
+    and every at, part in batch.bins.leftovers { shows_part(result.leftovers[at], part) }
+  claim result.set_aside.size == batch.bins.set_aside.size
+    and every at, aside in batch.bins.set_aside { shows_aside(result.set_aside[at], aside) }
+  claim result.design.c1_nominal_pf == batch.design.c1_nominal
+    and result.design.c2_nominal_pf == batch.design.c2_nominal
+    and result.design.tolerance_percent == batch.design.tolerance
+    and result.design.ratio_min == batch.design.ratio_min
+    and result.design.ratio_max == batch.design.ratio_max
+
   (design, bins) = (batch.design, batch.bins)
   BatchView {
     id,

@@ -1,0 +1,36 @@
+import ./bags
+import ./binning
+import ./measurements
+import ./upload { Upload }
+
+fn json_for(part: Part) -> Text {
+  value = bags.picofarads(part.value.units)
+  "\{\"part\":{part.number},\"value_pf\":{value},\"line\":{part.line}}"
+}
+
+test "the JSON has each stage's number and its parts in their positions, and the rest" (seed: u64) {
+  bag = bags.draw(seed)
+  readings = measurements.read_file(bag.file())
+  bins = binning.sort_into_bins(bag.design, readings)
+  upload = Upload { name: "", target_q: none, design: bag.design, readings }
+  sent = json.parse(json.encode(whole("id", Batch(upload, bins, Moment.epoch()))))
+
+  var stages = List<(Int, Text, Text)>()
+  for stage in sent.at("stages").items() {
+    stages.push((stage.at("stage").int(), stage.at("c1").json(), stage.at("c2").json()))
+  }
+
+  expect stages == List.filled_by(bins.stages.size, at => {
+    (at + 1, json_for(bins.stages[at].c1), json_for(bins.stages[at].c2))
+  })
+
+  expect sent.at("leftovers").json() == "[{bins.leftovers.map(json_for).join(",")}]"
+
+  var set_aside = List<(Int, Text, Text)>()
+  for aside in sent.at("set_aside").items() {
+    set_aside.push((aside.at("line").int(), aside.at("text").text(), aside.at("reason").text()))
+  }
+
+  expect set_aside
+    == bins.set_aside.map(it => (it.reading.line, it.reading.text, Text(it.reason.name)))
+}
