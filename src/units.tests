@@ -28,6 +28,43 @@ test "any capacitance reads back" (value: Capacitance) {
   expect read_capacitance("{value}") == value
 }
 
+table Unit   | symbol: Str | places: Int {
+  bare       | ""          | 1
+  pico       | "p"         | 1
+  nano       | "n"         | 4
+  micro      | "u"         | 7
+  micro_sign | "\u{b5}"    | 7
+  greek_mu   | "\u{3bc}"   | 7
+}
+
+type Zeros = Int where 0 <= it <= 25
+
+test "any capacitance reads back in any unit, but not with a finer digit" (
+  value: Capacitance,
+  unit: Unit,
+  leading: Zeros,
+  trailing: Zeros,
+) {
+  scale = Int(10).pow(unit.places)
+  decimals = (value.units % scale).zero_pad(unit.places) + "0".repeat(trailing)
+  number = "{"0".repeat(leading)}{value.units / scale}.{decimals}"
+  symbol = if unit is :bare { "" } else { unit.symbol + each("", "F") }
+  for suffix in [symbol, " {symbol.upper_ascii()}"] {
+    expect read_capacitance(number + suffix) == value
+    expect read_capacitance(number.without_trailing_zeros() + suffix) == value
+    expect read_capacitance("{number}1{suffix}") is none
+  }
+}
+
+type Key = Int where 0 <= it <= 4
+
+test "any digits and points are read as the library reads them" (keys: List<Key>, unit: Unit) {
+  number = keys.map(key => Text(["0", "0", "1", "9", "."][key])).join("")
+  expected = Picofarads.read("{number}e{unit.places - 1}")
+  expect read_capacitance(number + unit.symbol)
+    == if expected is some(value) { Capacitance.of(value) } else { none }
+}
+
 test "no text makes a reader panic" (text: Text) {
   _ = (read_capacitance(text), read_ratio(text), read_percent(text))
 }

@@ -38,6 +38,17 @@ test "C2 has C1's nominal value, unless it's given" {
   expect upload_with([("c2_nominal", "470")]).design == Design { ..matched, c2_nominal: 470 }
 }
 
+test "any design is read from the form as it was written" (design: Design) {
+  upload = upload_with([
+    ("c1_nominal", "{design.c1_nominal}"),
+    ("c2_nominal", "{design.c2_nominal}"),
+    ("tolerance", "{design.tolerance}".without_trailing_zeros()),
+    ("ratio_min", "{design.ratio_min}".without_trailing_zeros()),
+    ("ratio_max", "{design.ratio_max}"),
+  ])
+  expect upload.design == design
+}
+
 test "the name and the target Q are optional" {
   expect upload_with([]) is Upload { name: "", target_q: none, .. }
   upload = upload_with([("name", "SEM"), ("target_q", "0.707")])
