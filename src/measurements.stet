@@ -1,12 +1,19 @@
 // Reads a measurement file, which has a part's number and its value on each line. Each line is read
 // by itself, so a damaged one can't take its neighbors with it.
+part file_format
+
 import csv
-import ./units { Capacitance }
+import ./units { Capacitance, spells_capacitance }
 
 pub const max_lines = 5_000
 
 // The most that's kept of a line's text, in bytes.
 const max_excerpt = 80
+
+// A line with quotes and more cells than this isn't parsed, since each cell takes memory.
+const max_cells = 100
+
+const byte_order_mark = "\u{feff}"
 
 // The number that the builder wrote on a part.
 pub type PartNumber = Int where 0 <= it <= 999_999_999
@@ -18,13 +25,37 @@ pub data TooManyLines {}
 
 // Returns a Reading for each line, apart from blank ones and a header.
 pub fn read_file(file: [u8]) -> List<Reading> {
-  decoded = file.utf8_lossy()
-  text = decoded.trim_prefix("\u{feff}").replace("\r\n", "\n").replace("\r", "\n")
+  claim fails == (part_lines(lines_in(file)).size > max_lines)
+  claim if succeeds { are_readings_of(result, lines_in(file)) }
 
-  var readings = List<Reading>(), line_number = 0
+  decoded = file.utf8_lossy()
+  text = decoded.trim_prefix(byte_order_mark).replace("\r\n", "\n").replace("\r", "\n")
+  spec lines = lines_in(file)
+
+  var readings = List<Reading>(), line_number = 0, is_first = true
   for line in text.split('\n') {
+    invariant 0 <= line_number <= lines.size and _rest.remaining() == lines[line_number..]
+    invariant is_first == every i in 0..line_number { is_blank(lines[i]) }
+    invariant readings.size <= max_lines
+    invariant readings.map(reading => reading.line)
+      == range_list(1, line_number + 1).filter(n => is_part_line(lines, n))
+    invariant every reading in readings {
+      1 <= reading.line <= lines.size and says(lines[reading.line - 1], reading)
+    }
+
     line_number += 1
-    if line.is_blank() or (readings.is_empty() and is_header(line)) { continue }
+    if line.is_blank() { continue }
+    is_skipped = is_first and is_header(line)
+    is_first = false
+    if is_skipped { continue }
+
+    // This line's number comes next among those of all the parts, so there's one more at least.
+    prove range_list(1, lines.size + 1)
+      == range_list(1, line_number + 1) + range_list(line_number + 1, lines.size + 1)
+    prove range_list(1, line_number + 1).filter(n => is_part_line(lines, n)).size
+      == readings.size + 1
+    prove part_lines(lines).size > readings.size
+
     if readings.size == max_lines { fail TooManyLines {} }
     readings.push(read_line(line_number, line))
   }
@@ -33,32 +64,68 @@ pub fn read_file(file: [u8]) -> List<Reading> {
 }
 
 // Only this header is skipped. Any other might be a mistyped part, so it's listed as unreadable.
-fn is_header(line: Str) -> Bool { cells_of(line.lower_ascii()) == ["part", "value"] }
+fn is_header(line: Str) -> Bool {
+  claim result == spells_header(line)
+
+  Cells { first, second } = cells_of(line.lower_ascii())
+  first == "part" and second == "value"
+}
 
 fn read_line(line: Int, text: Str) -> Reading {
-  cells = cells_of(text)
+  claim result.line == line and says(text, result)
+
+  Cells { first, second } = cells_of(text)
   Reading {
     line,
     text: excerpt(text),
-    number: if cells.first() is some(cell) { read_number(cell) } else { none },
-    // A third cell may be the decimals of "7,100,5", so such a line has no value.
-    value: if cells is [_, cell] { units.read_capacitance(cell) } else { none },
+    number: read_number(first),
+    value: if second is some(cell) { units.read_capacitance(cell) } else { none },
   }
 }
 
 fn read_number(cell: Str) -> PartNumber? { PartNumber.of(try cell.parse_digits(10)) }
 
+// There's no `second` if a third follows it, since that may be the decimals of "7,100,5".
+data Cells { first: Text, second: Text? }
+
 // If the line isn't valid CSV, this returns just its first cell, which may still name the part.
-fn cells_of(line: Str) -> List<Text> {
+fn cells_of(marked_line: Str) -> Cells {
+  spec cells = cells_in(marked_line)
+  claim result.first == cells[0].trim()
+  claim if result.second is some(second) {
+    cells.size == 2 and second == cells[1].trim()
+  } else {
+    cells.size != 2
+  }
+
+  line = marked_line.trim_prefix(byte_order_mark)
   separator = separator_of(line)
-  var reader = csv.reader(line, separator)
-  reader.max_cells = 100
-  _ = reader.next() catch _ { return [line.cut(separator).0.trim()] }
-  reader.row.map(cell => Text(cell.trim()))
+  (first, rest) = line.cut(separator)
+  if not line.has('"') {
+    proof parts_three(line, separator)
+
+    second = if rest is some(cell) and not cell.has(separator) {
+      some(Text(cell.trim()))
+    } else {
+      none
+    }
+
+    return Cells { first: first.trim(), second }
+  }
+
+  var reader = csv.reader_with_blank_lines(line, separator)
+  reader.max_cells = max_cells
+  _ = reader.next() catch _ { return Cells { first: first.trim(), second: none } }
+  Cells {
+    first: reader.row[0].trim(),
+    second: if reader.row is [_, cell] { cell.trim() } else { none },
+  }
 }
 
 // The first one in the line, since the comma in "7;100,5" is a decimal comma.
 fn separator_of(line: Str) -> csv.Separator {
+  claim result == separator_in(line)
+
   for byte in line.bytes {
     match byte {
       ',' => break

@@ -17,6 +17,14 @@ test "any other header, or one after a part, is an unreadable line" {
   expect read("id,nF\n1,5\npart,value") == [(1, none, none), (2, 1, 50), (3, none, none)]
 }
 
+test "only the first header is skipped" {
+  expect read("\npart,value\npart,value\n1,5") == [(3, none, none), (4, 1, 50)]
+}
+
+test "a byte-order mark where two files were joined doesn't spoil a line" {
+  expect read("1,5\n\u{feff}" + each("2,6", `"2","6"`)) == [(1, 1, 50), (2, 2, 60)]
+}
+
 test "a line with a bad value keeps its part number" {
   line = each("7", "7,", "7,OL", "7,100.05", "7,-100", "7,100,5", "7;100,5", "7\t100,5")
   expect read(line) == [(1, 7, none)]
@@ -52,4 +60,50 @@ test "every line that isn't blank is a reading" (lines: List<List<u8>>) {
   }
 
   expect read_file(file).map(it => it.line) == List.filled_by(lines.size + 1, i => i + 1)
+}
+
+type Ending = lf | cr_lf | cr
+type Separator = comma | semicolon | tab
+type Dress = plain | padded | quoted
+type Unit = pico | nano | micro
+
+data Written {
+  number: PartNumber,
+  value: Capacitance,
+  unit: Unit,
+  separator: Separator,
+  dress: Dress,
+  follows_blank_line: Bool,
+}
+
+fn Written.line(self) -> Text {
+  tenths = @value.units
+  value = match @unit {
+    :pico => "{tenths / 10}.{tenths % 10}"
+    :nano => "{tenths / 10_000}.{(tenths % 10_000).zero_pad(4)}nF"
+    :micro => "{tenths / 10_000_000}.{(tenths % 10_000_000).zero_pad(7)} \u{b5}F"
+  }
+
+  separator = [",", ";", "\t"][Int(@separator)]
+  match @dress {
+    :plain => "{@number}{separator}{value}"
+    :padded => " 00{@number} {separator} {value} "
+    :quoted => "\"{@number}\"{separator}\"{value}\""
+  }
+}
+
+test "each line gives the number and the value that were written on it" (
+  parts: List<Written>,
+  ending: Ending,
+  has_header: Bool,
+) {
+  var lines: List<Text> = if has_header { ["part,value"] } else { [] }
+  var expected = List<(Int, Int?, Int?)>()
+  for part in parts {
+    if part.follows_blank_line { lines.push("") }
+    lines.push(part.line())
+    expected.push((lines.size, Int(part.number), part.value.units))
+  }
+
+  expect read(lines.join(["\n", "\r\n", "\r"][Int(ending)])) == expected
 }

@@ -1,0 +1,65 @@
+// What a measurement file says, for the claims about its reader.
+part of measurements
+
+spec fn without_mark(text: [u8]) -> [u8] {
+  if text.starts_with("\u{feff}") { text[3..] } else { text }
+}
+
+// A line ends with CR LF, CR or LF.
+pub spec fn lines_in(file: [u8]) -> List<List<u8>> {
+  without_mark(file.utf8_lossy()).replace("\r\n", "\n").replace("\r", "\n").parts('\n')
+}
+
+spec fn separator_in(line: [u8]) -> u8 {
+  if line.find_where(c => c == ',' or c == ';' or c == '\t') is some(at) { line[at] } else { ',' }
+}
+
+// What quotes mean is up to the library's definition of CSV.
+spec fn cells_in(marked_line: [u8]) -> List<List<u8>> {
+  claim result.size > 0
+
+  line = without_mark(marked_line)
+  separator = separator_in(line)
+  if not line.has('"') { return line.parts(separator) }
+  if csv.is_record(line, separator, max_cells) { return csv.cells_of(line, separator) }
+  [line.cut(separator).0]
+}
+
+spec fn is_blank(line: [u8]) -> Bool {
+  every char in utf8_chars(line) { is_blank_char(char) }
+}
+
+spec fn spells_header(line: [u8]) -> Bool {
+  cells = cells_in(line.lower_ascii())
+  cells.size == 2 and cells[0].trim() == "part" and cells[1].trim() == "value"
+}
+
+// Every line is meant as a part, unless it's blank, or is a header with only blank lines above it.
+spec fn is_part_line(lines: [List<u8>], number: Int) -> Bool {
+  line = lines.get(number - 1) else return false
+  not is_blank(line)
+    and not (spells_header(line) and every i in 0..number - 1 { is_blank(lines[i]) })
+}
+
+// The numbers of those lines, in order.
+pub spec fn part_lines(lines: [List<u8>]) -> List<Int> {
+  range_list(1, lines.size + 1).filter(n => is_part_line(lines, n))
+}
+
+// Whether the reading has the line's part number and value, and lacks one only if the line does.
+spec fn says(line: [u8], reading: Reading) -> Bool {
+  cells = cells_in(line)
+  (every number: PartNumber {
+    (reading.number == number) == (cells[0].trim().parse_digits(10) == number)
+  })
+    and every value: Capacitance {
+      (reading.value == value) == (cells.size == 2 and spells_capacitance(cells[1].trim(), value))
+    }
+}
+
+// Whether each line that's meant as a part has just one reading, in order, which is what it says.
+pub spec fn are_readings_of(readings: [Reading], lines: [List<u8>]) -> Bool {
+  readings.map(reading => reading.line) == part_lines(lines) and every reading in readings {
+    1 <= reading.line <= lines.size and says(lines[reading.line - 1], reading)
+  }
+}
