@@ -31,7 +31,7 @@ pub fn Viewer.key(self, id: Str) -> (Text, Text) { (@builder(), id) }
 
 // Returns none if the viewer may not see this batch.
 pub fn read_batch(viewer: Viewer, stored: Private<Batch>) -> read Batch? {
-  claim if result is not none { stored.owner == viewer.reader.owner }
+  claim (result is not none) == (stored.owner == viewer.reader.owner)
 
   stored.read(viewer.reader)
 }

@@ -13,6 +13,7 @@ import server/saved_state
 import ./access
 import ./accounts
 import ./batches
+import ./privacy
 import ./state { database }
 
 // A saved batch can only be read for its owner, once they've signed in or in a change that's made

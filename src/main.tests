@@ -181,6 +181,10 @@ test "nobody else can tell that Ann has a batch" with scenarios {
     (ann, bo) = (set_up_customer("ann").people[0], set_up_customer("bo").people[0])
     form = form_of("secret")
     _ = worlds.secretly(owner: ann, outsiders: [bo, anonymous()], () => send(ann, form))
+
+    // The generated writes don't include a valid upload, whose reply could give her away too.
+    expect send(bo, form).status() == 201
+    worlds.also_get(["/batches?limit=1"])
   })
 }
 

@@ -2,7 +2,7 @@
 import error
 import multipart
 import ./design { Design }
-import ./measurements { Reading, max_lines }
+import ./measurements { Reading, are_readings_of, lines_in, max_lines }
 import ./units { Capacitance, Ratio }
 
 pub type BatchName = Text where it.char_count() <= 200
@@ -17,6 +17,10 @@ const text_fields: List<Text> = [
 
 // Fails with a 400 that names the field at fault, or with 413 if the file has too many lines.
 pub fn read(form: multipart.Form) -> Upload {
+  claim if succeeds {
+    form.file(file_field) is some(file) and are_readings_of(result.readings, lines_in(file.content))
+  }
+
   refuse_unknown_fields(form)
   fields = form.fields
   name = BatchName.of(sent(fields, "name") else "")
