@@ -1,3 +1,4 @@
+import ./bags
 import ./measurements
 
 const matched = Design {
@@ -34,6 +35,21 @@ test "any design and readings give bins that can be saved" (
   readings: List<Reading>,
 ) {
   expect sort_into_bins(design, readings).suits(design)
+}
+
+test "stages are in order of their smaller value, and the rest are in the file's order" (
+  seed: u64,
+) {
+  bag = bags.draw(seed)
+  bins = sort_into_bins(bag.design, measurements.read_file(bag.file()))
+  expect bins.stages.map(stage => min(stage.c1.value.units, stage.c2.value.units)).is_sorted()
+  expect bins.leftovers.map(part => part.line).is_sorted()
+  expect bins.set_aside.map(aside => aside.reading.line).is_sorted()
+
+  // If both orders fit, the smaller part is C1.
+  for stage in bins.stages {
+    expect stage.c1.value <= stage.c2.value or not bag.design.fits(stage.c2.value, stage.c1.value)
+  }
 }
 
 test "bins that would spoil a filter don't suit their design" {

@@ -6,6 +6,7 @@ import server/access_test { Customer }
 import server/request_search
 import server/scenarios { Reply, TestClient, anonymous, as_user, day, kill, start, wait }
 import server/two_worlds
+import ./bags { Bag }
 
 fn with_server(scenario: fn()) { scenarios.run(main, scenario) }
 
@@ -83,6 +84,125 @@ test "the sheet shows where each part goes" with scenarios {
       "set aside|||5||6|The rest of the line isn't one value in whole tenths of a picofarad.|5,OL",
     ]
     expect sign_up("bo").get("/batches/{id}/sheet.csv").status() == 404
+  })
+}
+
+fn form_for(drawn: Bag) -> multipart.EncodedForm {
+  design = drawn.design
+  multipart.encode([
+    :field("c1_nominal", "{design.c1_nominal}"),
+    :field("c2_nominal", "{design.c2_nominal}"),
+    :field("tolerance", "{design.tolerance}"),
+    :field("ratio_min", "{design.ratio_min}"),
+    :field("ratio_max", "{design.ratio_max}"),
+    :file("measurements", "bag.csv", "text/csv", drawn.file()),
+  ])
+}
+
+// The value of the only part with this number, in tenths of a picofarad, as the builder measured
+// it.
+fn measured(drawn: Bag, number: Str) -> Int {
+  [line] = drawn.lines.filter(it => it.number == number.to_int()) else panic("it isn't one part")
+  line.tenths else panic("it wasn't measured")
+}
+
+// This uses none of the server's own arithmetic.
+fn makes_good_filter(drawn: Bag, c1: Int, c2: Int) -> Bool {
+  design = drawn.design
+  is_near = [(c1, design.c1_nominal.units), (c2, design.c2_nominal.units)].all(
+    ((value, nominal)) => (value - nominal).abs() * 10_000 <= nominal * design.tolerance.units
+  )
+  is_near and design.ratio_min.units * c2 <= c1 * 1_000_000 <= design.ratio_max.units * c2
+}
+
+test "a builder who solders from the sheet gets good stages, the same as the JSON's" (seed: u64)
+    with scenarios {
+  with_server(() => {
+    (ann, drawn) = (sign_up("ann"), bags.draw(seed))
+    made = send(ann, form_for(drawn))
+    rows = csv.rows(ann.get("/batches/{made.text_at("id")}/sheet.csv").body, ',')[1..]
+    lines = rows.map(row => row[5].to_int() else panic("a row has no line"))
+    expect lines.sorted() == List.filled_by(drawn.lines.size, at => at + 1)
+
+    assigned = rows.filter(row => row[0] == "assigned")
+    expect assigned.size == 2 * made.int_at("stages.size")
+    expect Set.of(assigned.map(row => row[3])).size == assigned.size
+    for at in 0..made.int_at("stages.size") {
+      [c1] =
+        assigned.filter(row => row[1] == "{at + 1}" and row[2] == "C1") else panic("not one C1")
+      [c2] =
+        assigned.filter(row => row[1] == "{at + 1}" and row[2] == "C2") else panic("not one C2")
+      expect makes_good_filter(drawn, measured(drawn, c1[3]), measured(drawn, c2[3]))
+      expect made.int_at("stages.{at}.stage") == at + 1
+      expect made.json_at("stages.{at}.c1.part") == c1[3]
+        and made.json_at("stages.{at}.c2.part") == c2[3]
+    }
+
+    spare = rows.filter(row => row[0] == "left over").map(row => measured(drawn, row[3]))
+    for i, c1 in spare {
+      for j, c2 in spare { expect i == j or not makes_good_filter(drawn, c1, c2) }
+    }
+  })
+}
+
+type Builder = ann | bo
+type Action = upload(Builder, seed: u8) | delete_oldest(Builder) | leave_and_rejoin(Builder) | crash
+type Actions = List<Action> where it.size <= 12
+data Kept { owner: Builder, id: Text, json: Text, sheet: Text }
+
+test "each batch stays as it was until its owner deletes it" (actions: Actions) with scenarios {
+  set_time_limit(2m)
+  with_server(() => {
+    var clients = Builder.all.map(builder => sign_up(builder.name)), model = List<Kept>()
+    for action in actions {
+      match action {
+        :upload(owner, seed) => {
+          made = send(clients[Int(owner)], form_for(bags.draw(seed)))
+          id = made.text_at("id")
+          sheet = clients[Int(owner)].get("/batches/{id}/sheet.csv").body
+          model.push(Kept { owner, id, json: made.body, sheet })
+        }
+        :delete_oldest(builder) => if model.first() is some(oldest) {
+          status = clients[Int(builder)].delete("/batches/{oldest.id}").status()
+          expect status == if oldest.owner == builder { 204 } else { 404 }
+          if status == 204 { model.remove(0) }
+        }
+        :leave_and_rejoin(builder) => {
+          expect clients[Int(builder)].delete("/me").status() == 204
+          clients[Int(builder)] = sign_up(builder.name)
+          model.retain(kept => kept.owner != builder)
+        }
+        :crash => {
+          kill()
+          start([])
+        }
+      }
+
+      for builder in Builder.all {
+        (client, own) = (clients[Int(builder)], model.filter(kept => kept.owner == builder))
+        listed = client.get("/batches")
+        ids = List.filled_by(listed.int_at("batches.size"), at => listed.text_at("batches.{at}.id"))
+        expect ids == own.reversed().map(kept => kept.id)
+        for kept in own {
+          expect client.get("/batches/{kept.id}").body == kept.json
+          expect client.get("/batches/{kept.id}/sheet.csv").body == kept.sheet
+        }
+      }
+    }
+  })
+}
+
+test "of three uploads at once, only one gets the last place in the quota" with scenarios {
+  set_time_limit(2m)
+  with_server(() => {
+    (ann, form) = (sign_up("ann"), form_of("filter", "1,10nF"))
+    oldest = "/batches/{send(ann, form).text_at("id")}"
+    for _ in 1..499 { expect send(ann, form).status() == 201 }
+    expect tasks.map_index(3, _ => send(ann, form).status()).sorted() == [201, 409, 409]
+
+    // The oldest wasn't dropped to make room, and other builders have quotas of their own.
+    expect send(sign_up("bo"), form).status() == 201
+    expect ann.delete(oldest).status() == 204 and send(ann, form).status() == 201
   })
 }
 
