@@ -124,6 +124,11 @@ test "a builder who solders from the sheet gets good stages, the same as the JSO
     lines = rows.map(row => row[5].to_int() else panic("a row has no line"))
     expect lines.sorted() == List.filled_by(drawn.lines.size, at => at + 1)
 
+    listed = ann.get("/batches")
+    expect listed.int_at("batches.0.stage_count") == made.int_at("stages.size")
+    expect listed.int_at("batches.0.leftover_count") == rows.count(row => row[0] == "left over")
+    expect listed.int_at("batches.0.set_aside_count") == rows.count(row => row[0] == "set aside")
+
     assigned = rows.filter(row => row[0] == "assigned")
     expect assigned.size == 2 * made.int_at("stages.size")
     expect Set.of(assigned.map(row => row[3])).size == assigned.size
