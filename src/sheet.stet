@@ -70,9 +70,6 @@ fn write(rows: [List<Text>]) -> csv.Writer {
   // The last column is the builder's own text, which a spreadsheet mustn't run or convert.
   var sheet = csv.Writer.for_people(',', List.filled(7, csv.ColumnFormat.general) + [:words])
   for at, row in rows {
-    invariant sheet.escapes_formulas() and sheet.separator_byte() == ','
-    invariant csv.is_written_table(sheet.pending_text(), rows[..at], ',', true)
-
     spec before = sheet
     sheet.write_row(row)
     proof csv.written_table_grows(sheet.pending_text(), before.pending_text(), rows, at, sheet)

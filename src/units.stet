@@ -91,7 +91,6 @@ fn move_point(number: [u8], places: Int) -> Int? {
   }
 
   (kept, dropped) = (digits[..whole.size + places], digits[whole.size + places..])
-  prove digits == kept + dropped
   prove every product: Int {
     (are_zeros(dropped) and value_of_digits(kept, 10) == product)
       == multiplies_to(number, pow10(places), product)

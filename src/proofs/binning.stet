@@ -9,6 +9,8 @@ proof fn each_stage_takes_two(design: Design, parts: [Part], stages: [Stage]) {
   last = stages.last() else return
   earlier = stages[..stages.size - 1]
   each_stage_takes_two(design, parts, earlier)
+
+  // The last stage takes its C1, and then its C2.
   count_differs_at(
     parts,
     parts.find(last.c1) else 0,

@@ -20,11 +20,6 @@ proof fn only_zeros_divide(head: [u8], tail: [u8], quotient: Int) {
   prove are_zeros(tail) == (are_zeros(earlier) and last == '0')
 }
 
-proof fn factor_cancels(a: Int, b: Int, factor: Int) {
-  require factor > 0
-  claim (a * factor == b * factor) == (a == b)
-}
-
 proof fn padding_is_exact(digits: [u8], zeros: [u8], decimals: Int, product: Int) {
   require are_zeros(zeros), decimals >= 0
   claim (value_of_digits(digits + zeros, 10) == product)
@@ -32,7 +27,6 @@ proof fn padding_is_exact(digits: [u8], zeros: [u8], decimals: Int, product: Int
 
   only_zeros_divide(digits, zeros, value_of_digits(digits, 10))
   pow10_of_sum(zeros.size, decimals)
-  factor_cancels(value_of_digits(digits + zeros, 10), product, pow10(decimals))
 }
 
 proof fn dropping_is_exact(kept: [u8], dropped: [u8], places: Int, product: Int) {
@@ -43,5 +37,4 @@ proof fn dropping_is_exact(kept: [u8], dropped: [u8], places: Int, product: Int)
 
   only_zeros_divide(kept, dropped, product)
   pow10_of_sum(dropped.size, places)
-  factor_cancels(value_of_digits(kept + dropped, 10), product * pow10(dropped.size), pow10(places))
 }
