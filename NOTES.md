@@ -19,6 +19,8 @@
 5. Every part that I upload is on the sheet once: in a stage, left over, or set aside with a reason.
 6. A batch that was accepted stays as it was until I delete it, so the sheet on my bench stays right.
 7. Nobody else can see or delete my batches.
+8. Each part has the number and the exact value that I wrote on its line, whatever the unit.
+9. The sheet and the JSON put each part in the stage and the position that it was assigned to.
 
 ## Other rules
 - Of the assignments with the most stages, any may be chosen. It doesn't aim for the band's middle.
@@ -30,7 +32,8 @@
   either case, and may leave out its F. A ratio or a target Q is from 0.000001 to 1,000,000.
 - The file is UTF-8, with any line ending. A line's two cells are separated by a comma, a semicolon
   or a tab, and may be quoted. A line with a third cell is unreadable, since `7,100,5` may mean 100.5.
-- Only blank lines and a first line of `part,value` are skipped. Any other header is set aside.
+- Only blank lines are skipped, and `part,value` if it's the first line that isn't blank. Any other
+  header is set aside. A byte-order mark at the start of a line is ignored.
 - A line that's set aside gets one reason, the first of `unreadable_number`, `unreadable_value`,
   `repeated_number` and `out_of_tolerance` that applies. The first 80 bytes of its text are kept.
 - An upload is refused with 400 if it has no parts, a bad field, an unknown field or a name of over

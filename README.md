@@ -59,22 +59,44 @@ A value is in picofarads, unless it ends in `nF`, `uF` or `µF`. An upload may h
 
 ## What's proved, checked and tested
 
-**Proved,** for any design and any readings, whenever the pairing returns an answer:
-- The tests of tolerance and of the band are exact, with no rounding.
-- Each reading is listed once: in a stage, as a leftover, or as set aside.
-- A reading is set aside only for a reason that's true of it. A leftover is within tolerance, and
-  isn't in a stage.
+**Proved of the file:**
+- Each line gives one reading, in order, unless it's blank or the first line's header. The reader
+  refuses a file just when it has over 5,000 such lines.
+- A reading has the part number and the exact value that are on its line, in any unit, and lacks
+  one only if the line does. What quotes mean is taken from the CSV library's definition.
 
-It's also proved that the code opens a stored batch only for its owner. That trusts sign-in.
+**Proved of every batch that any route saves,** for the design and readings that it's made from:
+- Each reading is listed once: in a stage, as a leftover, or as set aside.
+- A reading is set aside only for a reason that's true of it, and a leftover is within tolerance.
+  Neither is also in a stage.
+- The tests of tolerance and of the band are exact, with no rounding.
+- The batch has passed the checks below, so a route can't save bins beside a design they don't suit.
 
 **Checked on every upload.** The search for pairs isn't proved, but the checks of its answer are. If
 one failed, the upload would get a 500 and nothing would be saved.
 - No part is used twice, and every stage has two of the file's parts, within tolerance and the band.
 - No other assignment has more stages. The search has to supply evidence of that.
 
-**Checked on every change to the data:** a saved batch is never edited, only its owner adds or
-removes it, and the quota holds.
+A batch doesn't keep its file. When the server starts, it checks what it can of each one again: its
+stages are within tolerance and the band, and no part in one is listed anywhere else.
 
-**Only tested:** that the search always passes its checks (against trying every way, and against
-another implementation), reading the form and the file's lines, writing the JSON and the sheet, and
-surviving crashes and disk faults.
+**Proved of what's shown:** the sheet's CSV text and the record that becomes the JSON have just the
+batch's stages, numbered from 1 with each part in its position, then its leftovers and what's set
+aside. On the sheet, a `'` may be added to a cell so that a spreadsheet won't run or convert it.
+
+**Proved of who may do what,** trusting sign-in and the store:
+- No route edits a saved batch, and only its owner adds or removes it.
+- A stored batch is opened only for its owner. Looking one up, as its JSON and its sheet do, gives
+  the same answer or refusal whatever batches others have. That says nothing of timing.
+
+**Checked on every change to the data:** the quota holds.
+
+**Only tested:**
+- That the search always passes its checks, against trying every way and another implementation.
+- Splitting the form into fields, reading the design from them, and the excerpt of a line's text.
+- That the routes pass the caller's own upload and batch to the proved code, and that the record is
+  written as JSON. Drawn bags go through the whole server, and are checked as a builder would.
+- The order of the stages and of the other lists, which reason is given if several apply, and the
+  counts in the list of batches.
+- That listing, uploading and deleting give away nothing about others' batches.
+- That a batch is only removed when its owner asks, and survives crashes and disk faults.
