@@ -60,8 +60,8 @@ A value is in picofarads, unless it ends in `nF`, `uF` or `µF`. An upload may h
 ## What's proved, checked and tested
 
 **Proved of the file:**
-- Each line gives one reading, in order, unless it's blank or the first line's header. The reader
-  refuses a file just when it has over 5,000 such lines.
+- Each line gives one reading, in order, unless it's blank or the first line's header. A file counts
+  as having too many parts just when it has over 5,000 such lines.
 - A reading has the part number and the exact value that are on its line, in any unit, and lacks
   one only if the line does. What quotes mean is taken from the CSV library's definition.
 
@@ -93,7 +93,8 @@ aside. On the sheet, a `'` may be added to a cell so that a spreadsheet won't ru
 
 **Only tested:**
 - That the search always passes its checks, against trying every way and another implementation.
-- Splitting the form into fields, reading the design from them, and the excerpt of a line's text.
+- That a valid upload is accepted, splitting the form into fields, reading the design from them, and
+  the excerpt of a line's text.
 - That the routes pass the caller's own upload and batch to the proved code, and that the record is
   written as JSON. Drawn bags go through the whole server, and are checked as a builder would.
 - The order of the stages and of the other lists, which reason is given if several apply, and the
