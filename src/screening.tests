@@ -39,3 +39,8 @@ test "a part isn't both usable and set aside when one of its lines is unreadable
   (kept, aside) = screened("7,{each("OL", `"1000`)}\n7,1000")
   expect kept.is_empty() and aside == [(1, :unreadable_value), (2, :repeated_number)]
 }
+
+test "a quoted part number counts as repeated when the rest of its line is damaged" {
+  (kept, aside) = screened([`"7","1040`, `"7","1000"`, `"8","1000"`].join("\n"))
+  expect kept == [8] and aside == [(1, :unreadable_value), (2, :repeated_number)]
+}
