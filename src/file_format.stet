@@ -14,15 +14,21 @@ spec fn separator_in(line: [u8]) -> u8 {
   if line.find_where(c => c == ',' or c == ';' or c == '\t') is some(at) { line[at] } else { ',' }
 }
 
-// What quotes mean is up to the library's definition of CSV.
-spec fn cells_in(marked_line: [u8]) -> List<List<u8>> {
-  claim result.size > 0
+// Nothing after the first separator counts, so damage there can't hide which part a line is for.
+spec fn first_cell_in(marked_line: [u8]) -> [u8] {
+  line = without_mark(marked_line)
+  cell = line.cut(separator_in(line)).0.trim()
+  is_quoted = cell.size >= 2 and cell[0] == '"' and cell[cell.size - 1] == '"'
+  if is_quoted { cell[1..cell.size - 1].trim() } else { cell }
+}
 
+// What quotes mean is up to the library's definition of CSV. A line that breaks it is all one cell.
+spec fn cells_in(marked_line: [u8]) -> List<List<u8>> {
   line = without_mark(marked_line)
   separator = separator_in(line)
   if not line.has('"') { return line.parts(separator) }
   if csv.is_record(line, separator, max_cells) { return csv.cells_of(line, separator) }
-  [line.cut(separator).0]
+  [line]
 }
 
 spec fn is_blank(line: [u8]) -> Bool {
@@ -31,7 +37,7 @@ spec fn is_blank(line: [u8]) -> Bool {
 
 spec fn spells_header(line: [u8]) -> Bool {
   cells = cells_in(line.lower_ascii())
-  cells.size == 2 and cells[0].trim() == "part" and cells[1].trim() == "value"
+  cells.size == 2 and first_cell_in(line.lower_ascii()) == "part" and cells[1].trim() == "value"
 }
 
 // Every line is meant as a part, unless it's blank, or is a header with only blank lines above it.
@@ -50,7 +56,7 @@ pub spec fn part_lines(lines: [List<u8>]) -> List<Int> {
 spec fn says(line: [u8], reading: Reading) -> Bool {
   cells = cells_in(line)
   (every number: PartNumber {
-    (reading.number == number) == (cells[0].trim().parse_digits(10) == number)
+    (reading.number == number) == (first_cell_in(line).parse_digits(10) == number)
   })
     and every value: Capacitance {
       (reading.value == value) == (cells.size == 2 and spells_capacitance(cells[1].trim(), value))

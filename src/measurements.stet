@@ -91,7 +91,7 @@ data Cells { first: Text, second: Text? }
 // If the line isn't valid CSV, this returns just its first cell, which may still name the part.
 fn cells_of(marked_line: Str) -> Cells {
   spec cells = cells_in(marked_line)
-  claim result.first == cells[0].trim()
+  claim result.first == first_cell_in(marked_line)
   claim if result.second is some(second) {
     cells.size == 2 and second == cells[1].trim()
   } else {

@@ -107,3 +107,16 @@ test "each line gives the number and the value that were written on it" (
 
   expect read(lines.join(["\n", "\r\n", "\r"][Int(ending)])) == expected
 }
+
+type Piece = quote | comma | semicolon | tab | space | digits | letter
+
+test "a line keeps its part number, whatever follows the separator" (
+  number: PartNumber,
+  separator: Separator,
+  rest: List<Piece>,
+) {
+  first = each("{number}", " {number} ", "\"{number}\"", " \" {number}\" ")
+  damage = rest.map(piece => Text(["\"", ",", ";", "\t", " ", "10", "x"][Int(piece)])).join("")
+  [reading] = read_file(first + [",", ";", "\t"][Int(separator)] + damage) else panic("not one")
+  expect reading.number == number
+}
