@@ -32,6 +32,7 @@
   either case, and may leave out its F. A ratio or a target Q is from 0.000001 to 1,000,000.
 - The file is UTF-8, with any line ending. A line's two cells are separated by a comma, a semicolon
   or a tab, and may be quoted. A line with a third cell is unreadable, since `7,100,5` may mean 100.5.
+  A line's part number is what's before its first separator, however damaged the rest is.
 - Only blank lines are skipped, and `part,value` if it's the first line that isn't blank. Any other
   header is set aside. A byte-order mark at the start of a line is ignored.
 - A line that's set aside gets one reason, the first of `unreadable_number`, `unreadable_value`,

@@ -63,7 +63,8 @@ A value is in picofarads, unless it ends in `nF`, `uF` or `µF`. An upload may h
 - Each line gives one reading, in order, unless it's blank or the first line's header. A file counts
   as having too many parts just when it has over 5,000 such lines.
 - A reading has the part number and the exact value that are on its line, in any unit, and lacks
-  one only if the line does. What quotes mean is taken from the CSV library's definition.
+  one only if the line does. A line whose quotes break the CSV library's definition has no value,
+  but keeps its number.
 
 **Proved of every batch that any route saves,** for the design and readings that it's made from:
 - Each reading is listed once: in a stage, as a leftover, or as set aside.

@@ -88,7 +88,7 @@ fn read_number(cell: Str) -> PartNumber? { PartNumber.of(try cell.parse_digits(1
 // There's no `second` if a third follows it, since that may be the decimals of "7,100,5".
 data Cells { first: Text, second: Text? }
 
-// If the line isn't valid CSV, this returns just its first cell, which may still name the part.
+// A line that isn't valid CSV has no `second` either, but its first cell may still name the part.
 fn cells_of(marked_line: Str) -> Cells {
   spec cells = cells_in(marked_line)
   claim result.first == first_cell_in(marked_line)
@@ -100,7 +100,8 @@ fn cells_of(marked_line: Str) -> Cells {
 
   line = marked_line.trim_prefix(byte_order_mark)
   separator = separator_of(line)
-  (first, rest) = line.cut(separator)
+  (before, rest) = line.cut(separator)
+  first = unquoted(before.trim())
   if not line.has('"') {
     proof parts_three(line, separator)
 
@@ -110,16 +111,18 @@ fn cells_of(marked_line: Str) -> Cells {
       none
     }
 
-    return Cells { first: first.trim(), second }
+    return Cells { first, second }
   }
 
   var reader = csv.reader_with_blank_lines(line, separator)
   reader.max_cells = max_cells
-  _ = reader.next() catch _ { return Cells { first: first.trim(), second: none } }
-  Cells {
-    first: reader.row[0].trim(),
-    second: if reader.row is [_, cell] { cell.trim() } else { none },
-  }
+  _ = reader.next() catch _ { return Cells { first, second: none } }
+  Cells { first, second: if reader.row is [_, cell] { cell.trim() } else { none } }
+}
+
+fn unquoted(cell: Str) -> Str {
+  opened = cell.strip_prefix(`"`) else return cell
+  (opened.strip_suffix(`"`) else return cell).trim()
 }
 
 // The first one in the line, since the comma in "7;100,5" is a decimal comma.
