@@ -25,7 +25,8 @@ pub data TooManyLines {}
 
 // Returns a Reading for each line, apart from blank ones and a header.
 pub fn read_file(file: [u8]) -> List<Reading> {
-  claim fails == (part_lines(lines_in(file)).size > max_lines)
+  // This is README.md's number, and not `max_lines`, so that a slip there can't move the claim too.
+  claim fails == (part_lines(lines_in(file)).size > 5_000)
   claim if succeeds { are_readings_of(result, lines_in(file)) }
 
   decoded = file.utf8_lossy()

@@ -22,7 +22,9 @@ pub spec fn applies(reason: Reason, reading: Reading, design: Design, readings: 
   match reason {
     :unreadable_number => reading.number is none
     :unreadable_value => reading.value is none
-    :repeated_number => readings.count(other => other.number == reading.number) > 1
+    :repeated_number => {
+      reading.number is not none and readings.count(other => other.number == reading.number) > 1
+    }
     :out_of_tolerance => reading.value is some(value) and not is_usable(design, value)
   }
 }

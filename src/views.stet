@@ -72,6 +72,7 @@ spec fn shows_aside(view: SetAsideView, aside: SetAside) -> Bool {
     and view.line == aside.reading.line
     and view.text == aside.reading.text
     and view.reason == aside.reason
+    and view.explanation == aside.reason.explanation
 }
 
 pub fn whole(id: Str, batch: Batch) -> BatchView {
