@@ -40,5 +40,5 @@
 - An upload is refused with 400 if it has no parts, a bad field, an unknown field or a name of over
   200 characters. It gets 413 if it's too large, and 409 at the quota. A blank field counts as missing.
 - A batch with no stages is still saved, so that its reasons can be read.
-- Repeating an upload with the same `idempotency-key` saves nothing, and gets 409.
+- For a day after an upload, any other with the same `idempotency-key` saves nothing, and gets 409.
 - Anyone may sign up. Someone else's batch gets 404.

@@ -237,6 +237,18 @@ test "a batch is saved once for each idempotency key, even across a crash" with 
   })
 }
 
+test "an idempotency key lasts for a day, and refuses a different upload too" with scenarios {
+  with_server(() => {
+    ann = sign_up("ann").with_header("idempotency-key", "k")
+    expect send(ann, form_of("first")).status() == 201
+    wait(23h)
+    expect send(ann, form_of("second")).status() == 409
+    wait(2h)
+    expect send(ann, form_of("first")).status() == 201
+    expect ann.get("/batches").int_at("batches.size") == 2
+  })
+}
+
 test "batches are listed in pages, newest first" with scenarios {
   with_server(() => {
     ann = sign_up("ann")
