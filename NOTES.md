@@ -1,13 +1,17 @@
 # Notes
 
 ## Open questions
+- **Will strangers be able to reach the server?** Anyone may sign up, and one account's 500 largest
+  batches take about 400 MB of memory. Once memory is full, everyone's uploads get 507 until someone
+  deletes theirs. Sign-up by invitation would stop that, and a quota on total parts would slow it.
 - **What is a "stage design"?** SPEC.md doesn't say. Here it's the nominal value of C1, that of C2
   (the same unless it's given), and a tolerance. The builder gives the band for C1/C2, so the target
   Q is only kept as a label, and nothing is worked out from it.
 - **Which nominal value is a part's own, if C1's and C2's differ?** The file doesn't say. A part may
   take either position whose tolerance it meets, and is set aside only if it meets neither.
 - **What if a part number is on two lines?** Nobody can tell which reading belongs to the part on
-  the bench, so all of those lines are set aside, even if they agree. That can cost a stage.
+  the bench, so all of those lines are set aside, even if they agree. That can cost a stage. A line
+  whose number can't be read, such as `7 1040`, isn't a repeat, so another line's part 7 is still used.
 - **What if a reading is finer than a tenth of a picofarad?** Rounding it could put a pair inside
   the band that isn't, so the line is set aside.
 
@@ -36,7 +40,8 @@
 - Only blank lines are skipped, and `part,value` if it's the first line that isn't blank. Any other
   header is set aside. A byte-order mark at the start of a line is ignored.
 - A line that's set aside gets one reason, the first of `unreadable_number`, `unreadable_value`,
-  `repeated_number` and `out_of_tolerance` that applies. The first 80 bytes of its text are kept.
+  `repeated_number` and `out_of_tolerance` that applies. The first 80 bytes of its text are kept,
+  with U+FFFD in place of control characters and of bytes that aren't UTF-8.
 - An upload is refused with 400 if it has no parts, a bad field, an unknown field or a name of over
   200 characters. It gets 413 if it's too large, and 409 at the quota. A blank field counts as missing.
 - A batch with no stages is still saved, so that its reasons can be read.

@@ -52,7 +52,7 @@ The sheet:
 | `c2_nominal` | C2's, if it differs |
 | `tolerance` | How far a part may be from nominal, in percent, with up to 2 decimal places |
 | `ratio_min`, `ratio_max` | The band for C1/C2, with up to 6 decimal places. Both ends are inside it, and it needn't include 1 |
-| `name`, `target_q` | Optional labels, which don't affect the pairing |
+| `name`, `target_q` | Optional labels, which don't affect the pairing. `target_q` is a number with up to 6 decimal places |
 
 A value is in picofarads, unless it ends in `nF`, `uF` or `µF`. An upload may have 5,000 parts and
 1 MiB, and a builder may keep 500 batches.
@@ -79,7 +79,8 @@ one failed, the upload would get a 500 and nothing would be saved.
 - No other assignment has more stages. The search has to supply evidence of that.
 
 A batch doesn't keep its file. When the server starts, it checks what it can of each one again: its
-stages are within tolerance and the band, and no part in one is listed anywhere else.
+stages are within tolerance and the band, and no part in one is listed anywhere else. If a batch
+failed that, the server would refuse to start.
 
 **Proved of what's shown:** the sheet's CSV text and the record that becomes the JSON have just the
 batch's stages, numbered from 1 with each part in its position, then its leftovers and what's set
@@ -94,8 +95,8 @@ aside. On the sheet, a `'` may be added to a cell so that a spreadsheet won't ru
 
 **Only tested:**
 - That the search always passes its checks, against trying every way and another implementation.
-- That a valid upload is accepted, splitting the form into fields, reading the design from them, and
-  the excerpt of a line's text.
+- That a valid upload is accepted, splitting the form into fields, reading the design from them,
+  keeping the name and the target Q, and the excerpt of a line's text.
 - That the routes pass the caller's own upload and batch to the proved code, and that the record is
   written as JSON. Drawn bags go through the whole server, and are checked as a builder would.
 - The order of the stages and of the other lists, which reason is given if several apply, and the
