@@ -40,6 +40,8 @@ pub fn read_file(file: [u8]) -> List<Reading> {
     invariant readings.size <= max_lines
     invariant readings.map(reading => reading.line)
       == range_list(1, line_number + 1).filter(n => is_part_line(lines, n))
+
+    // Each reading so far is what its own line says.
     invariant every reading in readings {
       1 <= reading.line <= lines.size and says(lines[reading.line - 1], reading)
     }
