@@ -64,7 +64,7 @@ A value is in picofarads, unless it ends in `nF`, `uF` or `µF`. An upload may h
   as having too many parts just when it has over 5,000 such lines.
 - A reading has the part number and the exact value that are on its line, in any unit, and lacks
   one only if the line does. A line whose quotes break the CSV library's definition has no value,
-  but keeps its number.
+  but keeps its number unless the broken quote is in the number's own cell.
 
 **Proved of every batch that any route saves,** for the design and readings that it's made from:
 - Each reading is listed once: in a stage, as a leftover, or as set aside.
