@@ -11,6 +11,9 @@ batch, and gives you a sheet that shows where each numbered part goes.
 
 It listens on `HOST` (127.0.0.1) and `PORT` (8080), and keeps its data in the folder `DATA` (data).
 
+The server is for one workshop's trusted builders. Anyone who can reach it may sign up, and one
+account within its quota can take several hundred MB of memory, so don't open it to strangers.
+
     TOKEN=$(curl -s 127.0.0.1:8080/join --json '{"name": "ann", "password": "a long password"}' |
       sed 's/.*"token":"\([^"]*\)".*/\1/')
 
