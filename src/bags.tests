@@ -4,6 +4,7 @@ import random
 import ./binning
 import ./design { Design }
 import ./measurements
+import ./pairing { Stage }
 import ./units { Capacitance, Hundredths, Millionths, Picofarads }
 
 // A line of the file, and what the builder meant by it.
@@ -54,6 +55,12 @@ fn spelled(tenths: Int, unit: Int) -> Text {
 }
 
 pub fn picofarads(tenths: Int) -> Text { "{tenths / 10}.{tenths % 10}" }
+
+// C1/C2 as it's shown, by long division.
+pub fn ratio(stage: Stage) -> Text {
+  millionths = (stage.c1.value.units * 10_000_000 / stage.c2.value.units + 5) / 10
+  "{millionths / 1_000_000}.{(millionths % 1_000_000).zero_pad(6)}"
+}
 
 test "drawn bags have stages in both orders, two-digit stage numbers, and every other bin" {
   all_bins = List.filled_by(50, seed => {

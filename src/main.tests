@@ -48,9 +48,9 @@ test "an upload is assigned to stages, and kept across a crash" with scenarios {
         + `"tolerance_percent":5.00,"ratio_min":0.990000,"ratio_max":1.010000}`
     expect made.json_at("stages")
       == `[{"stage":1,"c1":{"part":2,"value_pf":9700.0,"line":3},`
-        + `"c2":{"part":7,"value_pf":9750.0,"line":8}},`
+        + `"c2":{"part":7,"value_pf":9750.0,"line":8},"ratio":0.994872},`
         + `{"stage":2,"c1":{"part":3,"value_pf":10010.0,"line":4},`
-        + `"c2":{"part":1,"value_pf":10050.0,"line":2}}]`
+        + `"c2":{"part":1,"value_pf":10050.0,"line":2},"ratio":0.996020}]`
     expect made.json_at("leftovers") == `[{"part":6,"value_pf":10400.0,"line":7}]`
     expect made.json_at("set_aside")
       == `[{"part":4,"value_pf":11200.0,"line":5,"text":"4,11.2nF",`
@@ -74,14 +74,14 @@ test "the sheet shows where each part goes" with scenarios {
     expect reply.header("content-type") == "text/csv; charset=utf-8"
     expect reply.header("content-disposition").contains("batch-{id}.csv")
     expect csv.rows(reply.body, ',').map(row => row.join("|")) == [
-      "status|stage|position|part|value_pf|line|reason|text",
-      "assigned|1|C1|2|9700.0|3||",
-      "assigned|1|C2|7|9750.0|8||",
-      "assigned|2|C1|3|10010.0|4||",
-      "assigned|2|C2|1|10050.0|2||",
-      "left over|||6|10400.0|7||",
-      "set aside|||4|11200.0|5|The value is outside the nominal tolerance.|4,11.2nF",
-      "set aside|||5||6|The rest of the line isn't one value in whole tenths of a picofarad.|5,OL",
+      "status|stage|position|part|value_pf|line|reason|text|ratio",
+      "assigned|1|C1|2|9700.0|3|||0.994872",
+      "assigned|1|C2|7|9750.0|8|||0.994872",
+      "assigned|2|C1|3|10010.0|4|||0.996020",
+      "assigned|2|C2|1|10050.0|2|||0.996020",
+      "left over|||6|10400.0|7|||",
+      "set aside|||4|11200.0|5|The value is outside the nominal tolerance.|4,11.2nF|",
+      "set aside|||5||6|The rest of the line isn't one value in whole tenths of a picofarad.|5,OL|",
     ]
     expect sign_up("bo").get("/batches/{id}/sheet.csv").status() == 404
   })

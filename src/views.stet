@@ -1,9 +1,10 @@
 // A batch as JSON. These have their own types, so that a field added to a stored row isn't sent to
 // clients by accident.
 import json { Json }
+import ./pairing { is_ratio_of }
 import ./screening { Part, Reason, SetAside }
 import ./state { Batch }
-import ./units { Capacitance, Percent, Ratio }
+import ./units { Capacitance, Millionths, Percent, Ratio }
 
 pub data BatchView {
   id: Text,
@@ -26,7 +27,7 @@ pub data DesignView {
   ratio_max: Ratio,
 }
 
-pub data StageView { stage: Int, c1: PartView, c2: PartView }
+pub data StageView { stage: Int, c1: PartView, c2: PartView, ratio: Millionths }
 pub data PartView { part: Int, value_pf: Capacitance, line: Int }
 
 pub data SetAsideView {
@@ -80,6 +81,7 @@ pub fn whole(id: Str, batch: Batch) -> BatchView {
     result.stages[at].stage == at + 1
       and shows_part(result.stages[at].c1, stage.c1)
       and shows_part(result.stages[at].c2, stage.c2)
+      and is_ratio_of(result.stages[at].ratio, stage)
   }
 
   claim result.leftovers.size == batch.bins.leftovers.size
@@ -110,6 +112,7 @@ pub fn whole(id: Str, batch: Batch) -> BatchView {
         stage: at + 1,
         c1: part_view(bins.stages[at].c1),
         c2: part_view(bins.stages[at].c2),
+        ratio: bins.stages[at].ratio(),
       }
     }),
     leftovers: bins.leftovers.map(part_view),

@@ -24,6 +24,10 @@ test "the JSON has each stage's number and its parts in their positions, and the
     (at + 1, json_for(bins.stages[at].c1), json_for(bins.stages[at].c2))
   })
 
+  for at, stage in bins.stages {
+    expect sent.at("stages").item(at).at("ratio").json() == bags.ratio(stage)
+  }
+
   expect sent.at("leftovers").json() == "[{bins.leftovers.map(json_for).join(",")}]"
 
   var set_aside = List<(Int, Text, Text)>()
