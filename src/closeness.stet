@@ -1,0 +1,48 @@
+// Compares stages by their error, which is the exact distance of C1/C2 from the band's middle.
+import ./design { Design }
+import ./pairing { Stage }
+import ./screening { Part }
+
+// The error is this divided by 2,000,000 times C2, in tenths of a picofarad.
+spec fn scaled_error(design: Design, stage: Stage) -> Int {
+  twice_the_middle = design.ratio_min.units + design.ratio_max.units
+  (2_000_000 * stage.c1.value.units - twice_the_middle * stage.c2.value.units).abs()
+}
+
+pub spec fn has_less_error(design: Design, stage: Stage, other: Stage) -> Bool {
+  scaled_error(design, stage) * other.c2.value.units
+    < scaled_error(design, other) * stage.c2.value.units
+}
+
+// Whether `worst` has the largest error of these stages.
+pub spec fn is_worst_of(design: Design, stages: [Stage], worst: Stage) -> Bool {
+  stages.has(worst) and every stage in stages { not has_less_error(design, worst, stage) }
+}
+
+// Whether the largest error of these stages is less than the rival's.
+pub spec fn all_beat(design: Design, stages: [Stage], rival: Stage) -> Bool {
+  every stage in stages { has_less_error(design, stage, rival) }
+}
+
+// Both stages have to be inside the band, or the products may overflow.
+pub fn is_closer(design: Design, stage: Stage, other: Stage) -> Bool {
+  claim result == has_less_error(design, stage, other)
+
+  offset(design, stage).abs() * other.c2.value.units
+    < offset(design, other).abs() * stage.c2.value.units
+}
+
+pub fn is_below_middle(design: Design, stage: Stage) -> Bool { offset(design, stage) < 0 }
+
+fn offset(design: Design, stage: Stage) -> i128 {
+  twice_the_middle = design.ratio_min.units + design.ratio_max.units
+  i128(stage.c1.value.units) * 2_000_000 - i128(twice_the_middle) * stage.c2.value.units
+}
+
+// Puts two parts in the order with less error, of those that fit.
+pub fn in_best_order(design: Design, smaller: Part, larger: Part) -> Stage {
+  (rising, falling) = (Stage { c1: smaller, c2: larger }, Stage { c1: larger, c2: smaller })
+  if not design.fits(smaller.value, larger.value) { return falling }
+  if not design.fits(larger.value, smaller.value) { return rising }
+  if is_closer(design, falling, rising) { falling } else { rising }
+}

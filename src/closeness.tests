@@ -1,0 +1,48 @@
+import ./units { Capacitance, Ratio }
+
+fn band(ratio_min: Ratio, ratio_max: Ratio) -> Design {
+  Design { c1_nominal: 1000, c2_nominal: 1000, tolerance: 99, ratio_min, ratio_max }
+}
+
+fn part_of(value: Capacitance) -> Part { Part { line: 1, number: 1, value } }
+
+fn stage_of(c1: Capacitance, c2: Capacitance) -> Stage {
+  Stage { c1: part_of(c1), c2: part_of(c2) }
+}
+
+test "an error is measured from the band's middle, on either side" {
+  design = band(0.99, 1.03)
+  expect is_closer(design, stage_of(1010, 1000), stage_of(1000, 1000))
+  expect is_closer(design, stage_of(1019.9, 1000), stage_of(1000, 1000))
+  expect not is_closer(design, stage_of(1020, 1000), stage_of(500, 500))
+  expect not is_closer(design, stage_of(500, 500), stage_of(1020, 1000))
+}
+
+test "errors that a float would round to the same are told apart" {
+  nearer = stage_of(999_999_999_999.9, 1_000_000_000_000)
+  further = stage_of(999_999_999_999.8, 999_999_999_999.9)
+  expect is_closer(band(0.5, 1.5), nearer, further)
+  expect not is_closer(band(0.5, 1.5), further, nearer)
+}
+
+test "the largest values in the widest band don't overflow" {
+  farad: Capacitance = 1_000_000_000_000
+  expect is_closer(band(0.000001, 1_000_000), stage_of(farad, farad), stage_of(1_000_000, farad))
+}
+
+fn c1_of(design: Design, smaller: Capacitance, larger: Capacitance) -> Capacitance {
+  in_best_order(design, part_of(smaller), part_of(larger)).c1.value
+}
+
+test "if both orders fit, the one with less error is used, and on a tie the smaller part is C1" {
+  expect c1_of(band(0.99, 1.03), 1000, 1010) == 1010
+  expect c1_of(band(0.97, 1.01), 1000, 1010) == 1000
+
+  // 0.5 and 2 are both 0.75 from the middle.
+  expect c1_of(band(0.5, 2), 500, 1000) == 500 and c1_of(band(0.5, 2.000001), 500, 1000) == 1000
+}
+
+test "an order with less error isn't used if a part is out of tolerance in it" {
+  design = Design { ..band(0.9, 1.2), c1_nominal: 960, c2_nominal: 1040, tolerance: 5 }
+  expect c1_of(design, 1000, 1050) == 1000
+}
