@@ -1,9 +1,10 @@
 // Sorts a bag of readings into stages, leftovers and parts that are set aside.
 part proofs/binning
 
+import ./closeness { all_beat, is_worst_of }
 import ./design { Design, is_good_stage, is_usable }
 import ./measurements { Reading }
-import ./pairing { Stage, can_build, holds_number, uses_no_part_twice }
+import ./pairing { Stage, StageCount, can_build, holds_number, uses_no_part_twice }
 import ./screening { Part, SetAside, applies, is_read_from }
 
 const part_number_count = 1_000_000_000
@@ -72,13 +73,44 @@ pub fn Bins.suits(self, design: Design) -> Bool {
     and not @set_aside.any(aside => aside.reading.number is some(number) and staged.has(number))
 }
 
+spec fn are_most(design: Design, readings: [Reading], stages: [Stage]) -> Bool {
+  every other: List<Stage> {
+    if is_assignment(design, readings, other) { other.size <= stages.size }
+  }
+}
+
+// Whether every assignment with a smaller largest error has fewer stages.
+spec fn are_closest(design: Design, readings: [Reading], stages: [Stage]) -> Bool {
+  stages.is_empty() or any worst in stages {
+    is_worst_of(design, stages, worst) and every other: List<Stage> {
+      if is_assignment(design, readings, other) and all_beat(design, other, worst) {
+        other.size < stages.size
+      }
+    }
+  }
+}
+
+spec fn are_best(
+  design: Design,
+  readings: [Reading],
+  wanted: StageCount?,
+  stages: [Stage],
+) -> Bool {
+  count = wanted else return are_most(design, readings, stages)
+  (stages.size == count or (stages.size < count and are_most(design, readings, stages)))
+    and are_closest(design, readings, stages)
+}
+
 // Whether these bins are a right answer for this file.
-pub spec fn is_sorting_of(design: Design, readings: [Reading], bins: Bins) -> Bool {
+pub spec fn is_sorting_of(
+  design: Design,
+  readings: [Reading],
+  wanted: StageCount?,
+  bins: Bins,
+) -> Bool {
   is_sound(design, bins)
     and is_assignment(design, readings, bins.stages)
-    and (every other: List<Stage> {
-      if is_assignment(design, readings, other) { other.size <= bins.stages.size }
-    })
+    and are_best(design, readings, wanted, bins.stages)
     // Each reading is listed, and there's no room for one to be listed twice.
     and (every reading in readings { is_listed(reading, bins) })
     and 2 * bins.stages.size + bins.leftovers.size + bins.set_aside.size == readings.size
@@ -91,12 +123,16 @@ pub spec fn is_sorting_of(design: Design, readings: [Reading], bins: Bins) -> Bo
     }
 }
 
-pub fn sort_into_bins(design: Design, readings: [Reading]) -> Bins {
-  claim is_sorting_of(design, readings, result)
+pub fn sort_into_bins(design: Design, readings: [Reading], wanted: StageCount? = none) -> Bins {
+  claim is_sorting_of(design, readings, wanted, result)
 
   screened = screening.screen(design, readings)
   by_value = screened.parts.sorted_by(part => part.value)
-  stages = pairing.best_stages(design, by_value)
+  stages = match wanted {
+    some(count) => pairing.closest_stages(design, by_value, count)
+    none => pairing.best_stages(design, by_value)
+  }
+
   leftovers = screened.parts.filter(part => not stages.any(stage => stage.holds(part)))
 
   proof each_stage_takes_two(design, screened.parts, stages)

@@ -73,3 +73,21 @@ test "bins that would spoil a filter don't suit their design" {
 }
 
 expect binned(matched, "") == "[] [] []"
+
+test "any design and readings give as many stages as are wanted, or else the most" (
+  design: Design,
+  readings: List<Reading>,
+  wanted: StageCount,
+) {
+  bins = sort_into_bins(design, readings, wanted)
+  expect bins.suits(design)
+  expect bins.stages.size == min(Int(wanted), sort_into_bins(design, readings).stages.size)
+}
+
+test "the closest stages of a drawn bag are in order of their smaller value too" (seed: u64) {
+  (bag, wanted) = (bags.draw(seed), each(1, 4, 2500))
+  readings = measurements.read_file(bag.file())
+  stages = sort_into_bins(bag.design, readings, wanted).stages
+  expect stages.size == min(wanted, sort_into_bins(bag.design, readings).stages.size)
+  expect stages.map(stage => min(stage.c1.value.units, stage.c2.value.units)).is_sorted()
+}

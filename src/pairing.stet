@@ -1,14 +1,19 @@
-// Builds as many stages as the parts allow. matching.stet proposes them and isn't proved, so its
-// answer is checked here on every call, and the checks are proved.
+// Builds as many stages as the parts allow, or the closest few. matching.stet and narrowing.stet
+// propose them and aren't proved, so their answers are checked here on every call, and the checks
+// are proved.
 part proofs/pairing
 
 import bitset { BitSet }
+import ./closeness { all_beat, has_less_error, is_closer, is_worst_of }
 import ./design { Design, is_good_stage }
 import ./matching { Role }
+import ./narrowing
 import ./screening { Part }
 import ./units { Millionths }
 
 pub data Stage { c1: Part, c2: Part }
+
+pub type StageCount = Int where 1 <= it <= 2_500
 
 // Whether `ratio` is the millionth that's nearest to C1/C2, or the larger one if two are as near.
 pub spec fn is_ratio_of(ratio: Millionths, stage: Stage) -> Bool {
@@ -61,6 +66,61 @@ pub fn best_stages(design: Design, parts: [Part]) -> List<Stage> {
   stages
 }
 
+// The parts' numbers have to differ, and they have to be sorted by value.
+pub fn closest_stages(design: Design, parts: [Part], wanted: StageCount) -> List<Stage> {
+  proved require parts.all_distinct(part => part.number)
+  claim can_build(design, parts, result) and result.size <= wanted
+  claim result.size == wanted or every other: List<Stage> {
+    if can_build(design, parts, other) { other.size <= result.size }
+  }
+
+  claim result.is_empty() or any worst in result {
+    is_worst_of(design, result, worst) and every other: List<Stage> {
+      if can_build(design, parts, other) and all_beat(design, other, worst) {
+        other.size < result.size
+      }
+    }
+  }
+
+  found = narrowing.propose(design, parts, wanted)
+  stages = found.stages.sorted_by(stage => min(stage.c1.value.units, stage.c2.value.units))
+  if stages.size > wanted or not is_buildable(design, parts, stages) {
+    panic("the search's stages can't be built")
+  }
+
+  if stages.size < wanted and stage_limit(design, parts, found.roles) != stages.size {
+    panic("more stages may be possible")
+  }
+
+  if not stages.is_empty() {
+    worst = found.stages[stages.size - 1]
+    if not is_closest(design, parts, stages, worst, found.closer_roles) {
+      panic("closer stages may be possible")
+    }
+  }
+
+  stages
+}
+
+// Whether `worst` has the largest error of these stages, and `roles` shows that there can't be as
+// many that all have less.
+fn is_closest(design: Design, parts: [Part], stages: [Stage], worst: Stage, roles: [Role]) -> Bool {
+  claim if result {
+    is_worst_of(design, stages, worst) and every other: List<Stage> {
+      if can_build(design, parts, other) and all_beat(design, other, worst) {
+        other.size < stages.size
+      }
+    }
+  }
+
+  if not stages.has(worst) { return false }
+  for stage in stages {
+    if is_closer(design, worst, stage) { return false }
+  }
+
+  stage_limit(design, parts, roles, rival: worst) is some(limit) and limit < stages.size
+}
+
 // For each part, the others that it makes a stage with, in either position.
 fn partners(design: Design, parts: [Part]) -> List<BitSet> {
   var sets = List.filled(parts.size, BitSet.new())
@@ -110,12 +170,13 @@ fn is_buildable(design: Design, parts: [Part], stages: [Stage]) -> Bool {
 }
 
 // Returns a number of stages that no assignment can exceed, or none if `roles` doesn't show one.
-fn stage_limit(design: Design, parts: [Part], roles: [Role]) -> Int? {
+// With a `rival`, it's only for assignments whose stages all have less error than that one.
+fn stage_limit(design: Design, parts: [Part], roles: [Role], rival: Stage? = none) -> Int? {
   claim every other: List<Stage> {
-    if result is some(limit) and can_build(design, parts, other) { other.size <= limit }
+    if result is some(limit) and competes(design, parts, other, rival) { other.size <= limit }
   }
 
-  if not keeps_groups_apart(design, parts, roles) { return none }
+  if not keeps_groups_apart(design, parts, roles, rival) { return none }
 
   var limit: Int = roles.count(role => role == :hub)
   for group in 0..roles.size {
@@ -125,23 +186,26 @@ fn stage_limit(design: Design, parts: [Part], roles: [Role]) -> Int? {
   }
 
   prove every other: List<Stage> {
-    if can_build(design, parts, other) { other.size <= limit }
+    if competes(design, parts, other, rival) { other.size <= limit }
   } by {
-    no_assignment_exceeds_the_limit(design, parts, roles, other)
+    no_assignment_exceeds_the_limit(design, parts, roles, other, rival)
   }
 
   limit
 }
 
-fn keeps_groups_apart(design: Design, parts: [Part], roles: [Role]) -> Bool {
-  claim result == is_evidence(design, parts, roles)
+fn keeps_groups_apart(design: Design, parts: [Part], roles: [Role], rival: Stage?) -> Bool {
+  claim result == is_evidence(design, parts, roles, rival)
 
   if roles.size != parts.size { return false }
   for i, role in roles {
     if role is :in_group(group) and group >= roles.size { return false }
     for j, other in roles {
       is_covered = role is :hub or other is :hub or role == other
-      if not is_covered and design.fits(parts[i].value, parts[j].value) { return false }
+      if not is_covered and design.fits(parts[i].value, parts[j].value) {
+        to_beat = rival else return false
+        if is_closer(design, Stage { c1: parts[i], c2: parts[j] }, to_beat) { return false }
+      }
     }
   }
 

@@ -95,3 +95,32 @@ test "a stage's ratio has six decimal places, with halves rounded up" {
   expect ratio_of(1_000_000_000_000, 1_000_000) == "1000000.000000"
   expect ratio_of(1_000_000, 1_000_000_000_000) == "0.000001"
 }
+
+fn closest(design: Design, values: [Capacitance], wanted: StageCount) -> List<(Int, Int)> {
+  closest_stages(design, bag(values), wanted).map(it => (Int(it.c1.number), Int(it.c2.number)))
+}
+
+expect closest(band(1, 1), [], 1).is_empty() and closest(band(1, 1), [100, 101], 1).is_empty()
+
+test "the closest two are paired, unless that would cost a stage that's wanted" {
+  (design, values) = (band(0.99, 1.01), [Capacitance(1000), 1006, 1007, 1013])
+  expect closest(design, values, 1) == [(2, 3)]
+  expect closest(design, values, each(2, 9, 2500)) == [(1, 2), (3, 4)]
+}
+
+test "the closest two are split if that makes the largest error smaller" {
+  expect closest(band(0.9, 1.1), [1000, 1006, 1007, 1013], 2) == [(1, 2), (3, 4)]
+}
+
+test "the checks refuse stages that aren't the closest" {
+  (design, parts) = (band(0.9, 1.1), bag([100, 101, 200, 204]))
+  (near, far) = (Stage { c1: parts[0], c2: parts[1] }, Stage { c1: parts[2], c2: parts[3] })
+  apart: List<Role> = [:in_group(0), :in_group(1), :in_group(2), :in_group(3)]
+  near_together: List<Role> = [:in_group(0), :in_group(0), :in_group(2), :in_group(3)]
+  expect is_closest(design, parts, [near], near, apart)
+  expect is_closest(design, parts, [near, far], far, near_together)
+
+  expect not is_closest(design, parts, [far], far, each(apart, near_together))
+  expect not is_closest(design, parts, [far], near, apart)
+  expect not is_closest(design, parts, [near, far], near, apart)
+}

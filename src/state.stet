@@ -27,7 +27,7 @@ pub Batch is store.Row
 
 pub fn Batch.new(upload: Upload, bins: Bins, created_at: Moment) -> Batch {
   // A batch doesn't keep its file, so the rules that need it are proved here, of every caller.
-  proved require binning.is_sorting_of(upload.design, upload.readings, bins)
+  proved require binning.is_sorting_of(upload.design, upload.readings, none, bins)
   claim result.design == upload.design and result.bins == bins
 
   Batch { name: upload.name, created_at, target_q: upload.target_q, design: upload.design, bins }

@@ -1,11 +1,21 @@
 // Why the roles limit the number of stages. Each stage uses up a hub, or two members of one group.
 part of pairing
 
-// Whether every possible stage has a hub or stays inside one group.
-spec fn is_evidence(design: Design, parts: [Part], roles: [Role]) -> Bool {
+spec fn beats_any_rival(design: Design, stage: Stage, rival: Stage?) -> Bool {
+  if rival is some(to_beat) { has_less_error(design, stage, to_beat) }
+}
+
+spec fn competes(design: Design, parts: [Part], stages: [Stage], rival: Stage?) -> Bool {
+  can_build(design, parts, stages)
+    and every stage in stages { beats_any_rival(design, stage, rival) }
+}
+
+// Whether every possible stage that beats the rival has a hub or stays inside one group.
+spec fn is_evidence(design: Design, parts: [Part], roles: [Role], rival: Stage?) -> Bool {
   roles.size == parts.size and every i in 0..roles.size {
     (if roles[i] is :in_group(group) { group < roles.size }) and every j in 0..roles.size {
-      if is_good_stage(design, parts[i].value, parts[j].value) {
+      if is_good_stage(design, parts[i].value, parts[j].value)
+          and beats_any_rival(design, Stage { c1: parts[i], c2: parts[j] }, rival) {
         roles[i] is :hub or roles[j] is :hub or roles[i] == roles[j]
       }
     }
@@ -89,8 +99,10 @@ proof fn no_assignment_exceeds_the_limit(
   parts: [Part],
   roles: [Role],
   stages: [Stage],
+  rival: Stage?,
 ) {
-  require is_evidence(design, parts, roles), can_build(design, parts, stages), roles.size <= 1 << 56
+  require is_evidence(design, parts, roles, rival), competes(design, parts, stages, rival)
+  require roles.size <= 1 << 56
   claim stages.size <= limit_below(roles, roles.size)
 
   limit_holds_below(design, parts, roles, stages, roles.size)
