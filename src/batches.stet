@@ -28,7 +28,7 @@ fn create(caller: SignedIn<Text>, request: Request, form: multipart.Form) -> Res
   // This comes before the change, so that other writers don't wait for a large bag.
   (sent, bins) = request.compute(() => {
     read = upload.read(form)
-    (read, binning.sort_into_bins(read.design, read.readings))
+    (read, binning.sort_into_bins(read.design, read.readings, read.stages_wanted))
   })
 
   database.write(request, caller, (state, tx) => {

@@ -333,3 +333,82 @@ test "an old session needs the password to delete the account" with scenarios {
     expect ann.call("DELETE", "/me", `{"password":"ann password"}`).status() == 204
   })
 }
+
+const design_d: List<(Text, Text)> = [
+  ("c1_nominal", "10nF"),
+  ("tolerance", "5"),
+  ("ratio_min", "0.99"),
+  ("ratio_max", "1.01"),
+]
+
+const nine_parts = "1,9700 2,9750 3,10000 4,10010 5,10200 6,10220 7,10490 8,11000 9,OL"
+const four_parts = "1,10000 2,10060 3,10070 4,10130"
+
+// Uploads design D with these fields put in, and a file whose lines are separated by spaces.
+fn post(client: TestClient, changes: [(Text, Text)], lines: Str? = none) -> Reply {
+  fields = Map.of_pairs(design_d + changes)
+  var parts = List<multipart.Part>()
+  for name, value in fields { parts.push(:field(name, value)) }
+  file = (lines else "").replace(" ", "\n")
+  if lines is not none {
+    parts.push(:file("measurements", "bag.csv", "text/csv", file))
+  }
+
+  send(client, multipart.encode(parts))
+}
+
+fn wanting(count: Int) -> (Text, Text) { ("stages_wanted", "{count}") }
+
+fn path_of(made: Reply) -> Text { "/batches/{made.text_at("id")}" }
+
+// One field of each item in one of a batch's lists.
+fn column(made: Reply, list: Str, field: Str) -> Text {
+  List.filled_by(made.int_at("{list}.size"), at => made.json_at("{list}.{at}.{field}")).join(" ")
+}
+
+// Each stage as the numbers of its C1 and its C2.
+fn pairs(made: Reply) -> List<(Int, Int)> {
+  List.filled_by(made.int_at("stages.size"), at => {
+    (made.int_at("stages.{at}.c1.part"), made.int_at("stages.{at}.c2.part"))
+  })
+}
+
+test "without stages_wanted, the most stages are built and the field isn't shown" with scenarios {
+  with_server(() => {
+    ann = sign_up("ann")
+    made = post(ann, [], nine_parts)
+    expect pairs(made) == [(1, 2), (3, 4), (5, 6)]
+    expect column(made, "stages", "ratio") == "0.994872 0.999001 0.998043"
+    expect not made.contains("stages_wanted") and not ann.get("/batches").contains("stages_wanted")
+
+    refused = post(ann, [("stages_wanted", each("0", "2501", "1.5", "four"))], nine_parts)
+    expect refused.status() == 400 and refused.text_at("field") == "stages_wanted"
+  })
+}
+
+test "the closest stages are built, as many as are wanted or possible" with scenarios {
+  with_server(() => {
+    ann = sign_up("ann")
+    one = post(ann, [wanting(1)], four_parts)
+    expect pairs(one) == [(2, 3)] and column(one, "leftovers", "part") == "1 4"
+
+    count = each(2, 9)
+    both = post(ann, [wanting(count)], four_parts)
+    expect pairs(both) == [(1, 2), (3, 4)] and both.int_at("stages_wanted") == count
+
+    kill()
+    start([])
+    expect ann.get(path_of(both)).body == both.body
+    expect ann.get("/batches").int_at("batches.0.stages_wanted") == count
+  })
+}
+
+test "the order with less error is used only if stages_wanted is given" with scenarios {
+  with_server(() => {
+    ann = sign_up("ann")
+    closest = post(ann, [("ratio_max", "1.03"), wanting(1)], "1,10000 2,10100")
+    expect pairs(closest) == [(2, 1)] and column(closest, "stages", "ratio") == "1.010000"
+    usual = post(ann, [("ratio_max", "1.03")], "1,10000 2,10100")
+    expect pairs(usual) == [(1, 2)] and column(usual, "stages", "ratio") == "0.990099"
+  })
+}

@@ -5,6 +5,7 @@ import server/saved_state { Tx }
 import server/store
 import ./binning { Bins }
 import ./design { Design }
+import ./pairing { StageCount }
 import ./units { Ratio }
 import ./upload { BatchName, Upload }
 
@@ -18,6 +19,7 @@ pub type Batch {
   pub readonly target_q: Ratio?,
   pub readonly design: Design,
   pub readonly bins: Bins,
+  pub readonly stages_wanted: StageCount? = none,
 }
   // No part is in two stages, every stage is within tolerance and this design's band, and no part
   // that's left over or set aside is in a stage.
@@ -27,10 +29,18 @@ pub Batch is store.Row
 
 pub fn Batch.new(upload: Upload, bins: Bins, created_at: Moment) -> Batch {
   // A batch doesn't keep its file, so the rules that need it are proved here, of every caller.
-  proved require binning.is_sorting_of(upload.design, upload.readings, none, bins)
+  proved require binning.is_sorting_of(upload.design, upload.readings, upload.stages_wanted, bins)
   claim result.design == upload.design and result.bins == bins
+  claim result.stages_wanted == upload.stages_wanted
 
-  Batch { name: upload.name, created_at, target_q: upload.target_q, design: upload.design, bins }
+  Batch {
+    name: upload.name,
+    created_at,
+    target_q: upload.target_q,
+    design: upload.design,
+    bins,
+    stages_wanted: upload.stages_wanted,
+  }
 }
 
 // A batch's key is its owner and its id.

@@ -3,16 +3,24 @@ import error
 import multipart
 import ./design { Design }
 import ./measurements { Reading, are_readings_of, lines_in, max_lines }
+import ./pairing { StageCount }
 import ./units { Capacitance, Ratio }
 
 pub type BatchName = Text where it.char_count() <= 200
 
-pub data Upload { name: BatchName, target_q: Ratio?, design: Design, readings: List<Reading> }
+pub data Upload {
+  name: BatchName,
+  target_q: Ratio?,
+  design: Design,
+  stages_wanted: StageCount? = none,
+  readings: List<Reading>,
+}
 
 const file_field = "measurements"
 
 const text_fields: List<Text> = [
   "name", "target_q", "c1_nominal", "c2_nominal", "tolerance", "ratio_min", "ratio_max",
+  "stages_wanted",
 ]
 
 // Fails with a 400 that names the field at fault, or with 413 if the file has too many lines.
@@ -28,6 +36,7 @@ pub fn read(form: multipart.Form) -> Upload {
     name: error.check_field("name", name, "must have at most 200 characters"),
     target_q: if sent(fields, "target_q") is none { none } else { ratio(fields, "target_q") },
     design: read_design(fields),
+    stages_wanted: read_stages_wanted(fields),
     readings: read_measurements(form),
   }
 }
@@ -60,6 +69,12 @@ fn read_design(fields: multipart.Fields) -> Design {
   (ratio_min, ratio_max) = (ratio(fields, "ratio_min"), ratio(fields, "ratio_max"))
   if ratio_max < ratio_min { fail invalid("ratio_max", "can't be less than ratio_min") }
   Design { c1_nominal, c2_nominal, tolerance, ratio_min, ratio_max }
+}
+
+fn read_stages_wanted(fields: multipart.Fields) -> StageCount? {
+  text = try sent(fields, "stages_wanted")
+  if text.parse_digits(10) is some(number) and StageCount.of(number) is some(count) { return count }
+  fail invalid("stages_wanted", "must be a whole number from 1 to 2500")
 }
 
 fn read_measurements(form: multipart.Form) -> List<Reading> {

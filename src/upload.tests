@@ -55,6 +55,12 @@ test "the name and the target Q are optional" {
   expect upload.name == "SEM" and upload.target_q == 0.707
 }
 
+test "from 1 to 2,500 stages may be wanted, and a blank asks for the most" {
+  count = each(1, 2500)
+  expect upload_with([("stages_wanted", "{count}")]).stages_wanted == count
+  expect upload_with([("stages_wanted", " ")]).stages_wanted is none
+}
+
 test "a missing or bad field is refused by name" {
   (field, value) = each(
     ("c1_nominal", ""),
@@ -68,6 +74,12 @@ test "a missing or bad field is refused by name" {
     ("ratio_max", "0.98"),
     ("ratio_max", "1.0100001"),
     ("target_q", "high"),
+    ("stages_wanted", "0"),
+    ("stages_wanted", "2501"),
+    ("stages_wanted", "1.5"),
+    ("stages_wanted", "four"),
+    ("stages_wanted", "-1"),
+    ("stages_wanted", "99999999999999999999"),
     ("c2_nomnal", "470"),
     ("measurements", "1,1000"),
   )

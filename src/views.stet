@@ -11,6 +11,7 @@ pub data BatchView {
   name: Text,
   created_at: Moment,
   design: DesignView,
+  stages_wanted: Int?,
   stages: List<StageView>,
   leftovers: List<PartView>,
   set_aside: List<SetAsideView>,
@@ -43,6 +44,7 @@ pub data Summary {
   id: Text,
   name: Text,
   created_at: Moment,
+  stages_wanted: Int?,
   stage_count: Int,
   leftover_count: Int,
   set_aside_count: Int,
@@ -57,6 +59,7 @@ pub fn summary(id: Str, batch: Batch) -> Summary {
     id,
     name: batch.name,
     created_at: batch.created_at,
+    stages_wanted: batch.stages_wanted,
     stage_count: batch.bins.stages.size,
     leftover_count: batch.bins.leftovers.size,
     set_aside_count: batch.bins.set_aside.size,
@@ -93,6 +96,7 @@ pub fn whole(id: Str, batch: Batch) -> BatchView {
     and result.design.tolerance_percent == batch.design.tolerance
     and result.design.ratio_min == batch.design.ratio_min
     and result.design.ratio_max == batch.design.ratio_max
+  claim result.stages_wanted == batch.stages_wanted
 
   (design, bins) = (batch.design, batch.bins)
   BatchView {
@@ -107,6 +111,7 @@ pub fn whole(id: Str, batch: Batch) -> BatchView {
       ratio_min: design.ratio_min,
       ratio_max: design.ratio_max,
     },
+    stages_wanted: batch.stages_wanted,
     stages: List.filled_by(bins.stages.size, at => {
       StageView {
         stage: at + 1,
