@@ -17,8 +17,10 @@ pub type Role = hub | in_group(Size)
 pub data Matching { mates: List<Size?>, roles: List<Role> }
 
 // `neighbors` has a set for each node. It has to be symmetric, with no node in its own set.
-pub fn largest(neighbors: [BitSet]) -> Matching {
-  var mates = greedy_mates(neighbors), roles = List.filled(neighbors.size, Role.hub)
+// `earlier` may have the mates from a similar graph of the same nodes, which saves most of the
+// work.
+pub fn largest(neighbors: [BitSet], earlier: [Size?] = []) -> Matching {
+  var mates = greedy_mates(neighbors, earlier), roles = List.filled(neighbors.size, Role.hub)
   var live = all_nodes(neighbors.size)
   for root in 0..neighbors.size {
     if mates[root] is not none { continue }
@@ -43,9 +45,17 @@ pub fn largest(neighbors: [BitSet]) -> Matching {
 
 fn all_nodes(count: Size) -> BitSet { BitSet.new().complement(count) }
 
-// Pairs each node with its first free neighbor, which leaves few searches to do.
-fn greedy_mates(neighbors: [BitSet]) -> List<Size?> {
+// Keeps the earlier pairs that are still neighbors, and pairs each other node with its first free
+// neighbor. That leaves few searches to do.
+fn greedy_mates(neighbors: [BitSet], earlier: [Size?]) -> List<Size?> {
   var mates = List<Size?>.filled(neighbors.size, none), free = all_nodes(neighbors.size)
+  for node, mate in earlier {
+    if mate is some(other) and neighbors[node].has(other) {
+      mates[node] = other
+      free.remove(node)
+    }
+  }
+
   for node in 0..neighbors.size {
     if not free.remove(node) { continue }
     mate = shared(neighbors[node], free).first_from(0) else continue

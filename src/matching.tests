@@ -1,16 +1,21 @@
 import graph
 import random
 
-// Expects a real matching, as large as the library's, and roles that show that it's the largest.
-// Returns its number of pairs.
-fn checked_size(count: Size, edges: [(Int, Int)]) -> Int {
+fn neighbors_of(count: Size, edges: [(Int, Int)]) -> List<BitSet> {
   var neighbors = List.filled(count, BitSet.new())
   for (a, b) in edges {
     neighbors[a].add(b)
     neighbors[b].add(a)
   }
 
-  Matching { mates, roles } = largest(neighbors)
+  neighbors
+}
+
+// Expects a real matching, as large as the library's, and roles that show that it's the largest.
+// Returns its number of pairs.
+fn checked_size(count: Size, edges: [(Int, Int)], earlier: [Size?] = []) -> Int {
+  neighbors = neighbors_of(count, edges)
+  Matching { mates, roles } = largest(neighbors, earlier)
   for node, mate in mates {
     if mate is some(other) { expect neighbors[node].has(other) and mates[other] == node }
   }
@@ -59,4 +64,14 @@ test "random graphs of up to 150 nodes" (seed: u64) {
   count = 2 + rng.below(149)
   edges = List.filled_by(rng.below(3 * count), _ => (Int(rng.below(count)), Int(rng.below(count))))
   _ = checked_size(count, edges.filter(((a, b)) => a != b))
+}
+
+test "a search may start from the matching of a graph with other edges" (seed: u64) {
+  var rng = random.new(seed)
+  count = 2 + rng.below(149)
+  edges = List
+    .filled_by(rng.below(3 * count), _ => (Int(rng.below(count)), Int(rng.below(count))))
+    .filter(((a, b)) => a != b)
+  earlier = largest(neighbors_of(count, edges[..edges.size * 2 / 3])).mates
+  _ = checked_size(count, edges[edges.size / 3..], earlier)
 }

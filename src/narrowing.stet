@@ -23,6 +23,7 @@ pub fn propose(design: Design, parts: [Part], wanted: Size) -> Proposal {
 
   // With no possible stages, each part is a group by itself.
   var closer_roles = List.filled_by(parts.size, at => Role.in_group(at))
+  var found = most
   while best.last() is some(worst) {
     for edit run in runs {
       run.closer = run.count(parts, stage => is_closer(design, stage, worst))
@@ -30,7 +31,7 @@ pub fn propose(design: Design, parts: [Part], wanted: Size) -> Proposal {
 
     limit = middle_untried(design, parts, runs) else break
     within_limit = runs.map(run => run.count(parts, stage => not is_closer(design, limit, stage)))
-    found = matching.largest(partners(parts.size, runs, within_limit))
+    found = matching.largest(partners(parts.size, runs, within_limit), earlier: found.mates)
     stages = closest_pairs(design, parts, found.mates)
     if stages.size >= best.size {
       best = stages.first_items(best.size).list()
