@@ -55,9 +55,10 @@ pub spec fn part_lines(lines: [List<u8>]) -> List<Int> {
 // Whether the reading has the line's part number and value, and lacks one only if the line does.
 spec fn says(line: [u8], reading: Reading) -> Bool {
   cells = cells_in(line)
-  (every number: PartNumber {
-    (reading.number == number) == (first_cell_in(line).parse_digits(10) == number)
-  })
+  not reading.carried
+    and (every number: PartNumber {
+      (reading.number == number) == (first_cell_in(line).parse_digits(10) == number)
+    })
     and every value: Capacitance {
       (reading.value == value) == (cells.size == 2 and spells_capacitance(cells[1].trim(), value))
     }

@@ -74,14 +74,14 @@ test "the sheet shows where each part goes" with scenarios {
     expect reply.header("content-type") == "text/csv; charset=utf-8"
     expect reply.header("content-disposition").contains("batch-{id}.csv")
     expect csv.rows(reply.body, ',').map(row => row.join("|")) == [
-      "status|stage|position|part|value_pf|line|reason|text|ratio",
-      "assigned|1|C1|2|9700.0|3|||0.994872",
-      "assigned|1|C2|7|9750.0|8|||0.994872",
-      "assigned|2|C1|3|10010.0|4|||0.996020",
-      "assigned|2|C2|1|10050.0|2|||0.996020",
-      "left over|||6|10400.0|7|||",
-      "set aside|||4|11200.0|5|The value is outside the nominal tolerance.|4,11.2nF|",
-      "set aside|||5||6|The rest of the line isn't one value in whole tenths of a picofarad.|5,OL|",
+      "status|stage|position|part|value_pf|line|reason|text|ratio|carried",
+      "assigned|1|C1|2|9700.0|3|||0.994872|",
+      "assigned|1|C2|7|9750.0|8|||0.994872|",
+      "assigned|2|C1|3|10010.0|4|||0.996020|",
+      "assigned|2|C2|1|10050.0|2|||0.996020|",
+      "left over|||6|10400.0|7||||",
+      "set aside|||4|11200.0|5|The value is outside the nominal tolerance.|4,11.2nF||",
+      "set aside|||5||6|The rest of the line isn't one value in whole tenths of a picofarad.|5,OL||",
     ]
     expect sign_up("bo").get("/batches/{id}/sheet.csv").status() == 404
   })

@@ -18,8 +18,15 @@ const byte_order_mark = "\u{feff}"
 // The number that the builder wrote on a part.
 pub type PartNumber = Int where 0 <= it <= 999_999_999
 
-// A line of the file, with what could be read of it. Lines are counted from 1.
-pub data Reading { line: Int, text: Text, number: PartNumber?, value: Capacitance? }
+// A line of the file, with what could be read of it. Lines are counted from 1. A carried reading
+// is from an earlier batch's file, and has no text.
+pub data Reading {
+  line: Int,
+  text: Text,
+  number: PartNumber?,
+  value: Capacitance?,
+  carried: Bool = false,
+}
 
 pub data TooManyLines {}
 

@@ -3,7 +3,7 @@ import ./design { Design, is_usable }
 import ./measurements { PartNumber, Reading }
 import ./units { Capacitance }
 
-pub data Part { line: Int, number: PartNumber, value: Capacitance }
+pub data Part { line: Int, number: PartNumber, value: Capacitance, carried: Bool = false }
 
 pub table Reason    | explanation: Str {
   unreadable_number | "The line's first cell isn't a part number."
@@ -31,7 +31,10 @@ pub spec fn applies(reason: Reason, reading: Reading, design: Design, readings: 
 
 // Whether `part` is just what this line says.
 pub spec fn is_read_from(part: Part, reading: Reading) -> Bool {
-  part.line == reading.line and reading.number == part.number and reading.value == part.value
+  part.line == reading.line
+    and reading.number == part.number
+    and reading.value == part.value
+    and reading.carried == part.carried
 }
 
 pub fn screen(design: Design, readings: [Reading]) -> Screened {
@@ -74,5 +77,5 @@ fn judge(design: Design, readings: [Reading], reading: Reading) -> Verdict {
   value = reading.value else return :unusable(:unreadable_value)
   if readings.count(other => other.number == number) > 1 { return :unusable(:repeated_number) }
   if not design.can_use(value) { return :unusable(:out_of_tolerance) }
-  :usable(Part { line: reading.line, number, value })
+  :usable(Part { line: reading.line, number, value, carried: reading.carried })
 }

@@ -6,7 +6,7 @@ import ./screening { Part, SetAside }
 import ./units { Millionths }
 
 const header: List<Text> = [
-  "status", "stage", "position", "part", "value_pf", "line", "reason", "text", "ratio",
+  "status", "stage", "position", "part", "value_pf", "line", "reason", "text", "ratio", "carried",
 ]
 
 // Whether the rows show each stage's C1 and C2, then the leftovers, then what's set aside, and no
@@ -41,7 +41,7 @@ spec fn shows_part(
   part: Part,
   ratio: [u8],
 ) -> Bool {
-  row.size == 9
+  row.size == 10
     and row[0] == status
     and row[1] == stage
     and row[2] == position
@@ -51,11 +51,12 @@ spec fn shows_part(
     and row[6] == ""
     and row[7] == ""
     and row[8] == ratio
+    and shows_carried(row[9], part.carried)
 }
 
 spec fn shows_aside(row: [Text], aside: SetAside) -> Bool {
   reading = aside.reading
-  row.size == 9
+  row.size == 10
     and row[0] == "set aside"
     and row[1] == ""
     and row[2] == ""
@@ -73,6 +74,11 @@ spec fn shows_aside(row: [Text], aside: SetAside) -> Bool {
     and row[6] == aside.reason.explanation
     and row[7] == reading.text
     and row[8] == ""
+    and shows_carried(row[9], reading.carried)
+}
+
+spec fn shows_carried(cell: [u8], carried: Bool) -> Bool {
+  if carried { cell == "yes" } else { cell == "" }
 }
 
 pub fn of(bins: Bins) -> csv.Writer {
@@ -99,7 +105,7 @@ fn write(rows: [List<Text>]) -> csv.Writer {
 
 fn rows_of(bins: Bins) -> List<List<Text>> {
   claim shows_bins(result, bins)
-  claim every row in result { row.size == 9 }
+  claim every row in result { row.size == 10 }
 
   var rows = List<List<Text>>()
   for at, stage in bins.stages {
@@ -121,7 +127,8 @@ fn rows_of(bins: Bins) -> List<List<Text>> {
 fn part_row(status: Str, stage: Str, position: Str, part: Part, ratio: Str) -> List<Text> {
   claim shows_part(result, status, stage, position, part, ratio)
 
-  [status, stage, position, "{part.number}", "{part.value}", "{part.line}", "", "", ratio]
+  carried = yes_or_empty(part.carried)
+  [status, stage, position, "{part.number}", "{part.value}", "{part.line}", "", "", ratio, carried]
 }
 
 fn set_aside_row(aside: SetAside) -> List<Text> {
@@ -130,5 +137,20 @@ fn set_aside_row(aside: SetAside) -> List<Text> {
   reading = aside.reading
   number = reading.number.map(it => "{it}") else ""
   value = reading.value.map(it => "{it}") else ""
-  ["set aside", "", "", number, value, "{reading.line}", aside.reason.explanation, reading.text, ""]
+  [
+    "set aside",
+    "",
+    "",
+    number,
+    value,
+    "{reading.line}",
+    aside.reason.explanation,
+    reading.text,
+    "",
+    yes_or_empty(reading.carried),
+  ]
+}
+
+fn yes_or_empty(flag: Bool) -> Text {
+  if flag { "yes" } else { "" }
 }

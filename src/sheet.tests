@@ -34,7 +34,7 @@ test "each line of the file is on the sheet exactly once" (lines: List<Line>) {
   expect rows.size == lines.size
   for at, text in texts {
     row = try rows.first_where(it => it[5] == "{at + 1}")
-    expect row.size == 9 and (row[0] == "set aside") == (row[6] != "")
+    expect row.size == 10 and (row[0] == "set aside") == (row[6] != "")
     if lines[at] is :measured(_, _) { expect "{row[3]},{row[4]}" == text }
   }
 }
@@ -48,24 +48,32 @@ test "the sheet has each stage's number and its parts in their positions, and th
 ) {
   bag = bags.draw(seed)
   bins = binning.sort_into_bins(bag.design, measurements.read_file(bag.file()))
-  var expected: List<Text> = ["status|stage|position|part|value_pf|line|reason|text|ratio"]
+  var expected: List<Text> = ["status|stage|position|part|value_pf|line|reason|text|ratio|carried"]
   var number = 0
   for stage in bins.stages {
     number += 1
-    expected.push("assigned|{number}|C1|{cells_for(stage.c1)}|||{bags.ratio(stage)}")
-    expected.push("assigned|{number}|C2|{cells_for(stage.c2)}|||{bags.ratio(stage)}")
+    expected.push("assigned|{number}|C1|{cells_for(stage.c1)}|||{bags.ratio(stage)}|")
+    expected.push("assigned|{number}|C2|{cells_for(stage.c2)}|||{bags.ratio(stage)}|")
   }
 
-  for part in bins.leftovers { expected.push("left over|||{cells_for(part)}|||") }
+  for part in bins.leftovers { expected.push("left over|||{cells_for(part)}||||") }
   for aside in bins.set_aside {
     line = bag.lines[aside.reading.line - 1]
     cells = "{line.number.map(it => "{it}") else ""}|{line.tenths.map(bags.picofarads) else ""}"
     expected.push(
-      "set aside|||{cells}|{aside.reading.line}|{aside.reason.explanation}|{line.text}|"
+      "set aside|||{cells}|{aside.reading.line}|{aside.reason.explanation}|{line.text}||"
     )
   }
 
   var sheet = of(bins)
   rows = csv.rows(sheet.take_text(), ',')
   expect rows.map(row => row.map(cell => csv.unescape_formula(cell)).join("|")) == expected
+}
+
+test "a carried part is marked in every bin" {
+  readings = measurements.read_file("1,100\n2,100\n3,104\n4,96\n5,200\n6,200")
+    .map(reading => measurements.Reading { ..reading, carried: reading.line % 2 == 1 })
+  var sheet = of(binning.sort_into_bins(matched, readings))
+  marks = csv.rows(sheet.take_text(), ',')[1..].map(row => "{row[3]}:{row[9]}")
+  expect marks.join(" ") == "1:yes 2: 3:yes 4: 5:yes 6:"
 }

@@ -29,7 +29,9 @@ pub data DesignView {
 }
 
 pub data StageView { stage: Int, c1: PartView, c2: PartView, ratio: Millionths }
-pub data PartView { part: Int, value_pf: Capacitance, line: Int }
+
+// `carried` is true or left out, and never false.
+pub data PartView { part: Int, value_pf: Capacitance, line: Int, carried: Bool? }
 
 pub data SetAsideView {
   part: Int?,
@@ -38,6 +40,7 @@ pub data SetAsideView {
   text: Text,
   reason: Reason,
   explanation: Text,
+  carried: Bool?,
 }
 
 pub data Summary {
@@ -66,8 +69,15 @@ pub fn summary(id: Str, batch: Batch) -> Summary {
   }
 }
 
+spec fn shows_carried(mark: Bool?, carried: Bool) -> Bool {
+  if carried { mark == true } else { mark is none }
+}
+
 spec fn shows_part(view: PartView, part: Part) -> Bool {
-  view.part == part.number and view.value_pf == part.value and view.line == part.line
+  view.part == part.number
+    and view.value_pf == part.value
+    and view.line == part.line
+    and shows_carried(view.carried, part.carried)
 }
 
 spec fn shows_aside(view: SetAsideView, aside: SetAside) -> Bool {
@@ -77,6 +87,7 @@ spec fn shows_aside(view: SetAsideView, aside: SetAside) -> Bool {
     and view.text == aside.reading.text
     and view.reason == aside.reason
     and view.explanation == aside.reason.explanation
+    and shows_carried(view.carried, aside.reading.carried)
 }
 
 pub fn whole(id: Str, batch: Batch) -> BatchView {
@@ -128,10 +139,20 @@ pub fn whole(id: Str, batch: Batch) -> BatchView {
       text: aside.reading.text,
       reason: aside.reason,
       explanation: aside.reason.explanation,
+      carried: true_or_none(aside.reading.carried),
     }),
   }
 }
 
 fn part_view(part: Part) -> PartView {
-  PartView { part: part.number, value_pf: part.value, line: part.line }
+  PartView {
+    part: part.number,
+    value_pf: part.value,
+    line: part.line,
+    carried: true_or_none(part.carried),
+  }
+}
+
+fn true_or_none(flag: Bool) -> Bool? {
+  if flag { true } else { none }
 }

@@ -1,5 +1,6 @@
 import ./bags
 import ./binning
+import ./design { Design }
 import ./measurements
 import ./upload { Upload }
 
@@ -37,4 +38,15 @@ test "the JSON has each stage's number and its parts in their positions, and the
 
   expect set_aside
     == bins.set_aside.map(it => (it.reading.line, it.reading.text, Text(it.reason.name)))
+}
+
+test "a carried part is marked in every bin, and the others lack that key" {
+  design = Design { c1_nominal: 100, c2_nominal: 100, tolerance: 5, ratio_min: 1, ratio_max: 1 }
+  readings = measurements.read_file("1,100\n2,100\n3,104\n4,96\n5,200\n6,200")
+    .map(reading => measurements.Reading { ..reading, carried: reading.line % 2 == 1 })
+  upload = Upload { name: "", target_q: none, design, readings }
+  bins = binning.sort_into_bins(design, readings)
+  sent = json.encode(whole("id", Batch(upload, bins, Moment.epoch())))
+  expect sent.count("carried") == 3 and sent.contains(`tolerance.","carried":true},{"part":6,`)
+  expect sent.contains(`"line":1,"carried":true}`) and sent.contains(`"line":3,"carried":true}`)
 }
