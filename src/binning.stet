@@ -5,25 +5,31 @@ import ./closeness { all_beat, is_worst_of }
 import ./design { Design, is_good_stage, is_usable }
 import ./measurements { Reading }
 import ./pairing { Stage, StageCount, can_build, holds_number, uses_no_part_twice }
-import ./screening { Part, SetAside, applies, is_read_from }
+import ./screening { Part, SetAside, Used, applies, is_read_from }
 
 const part_number_count = 1_000_000_000
 
 // A leftover is a good part with no partner. The stages are in order of their smaller value, and
-// the other lists are in the file's order.
+// the other lists are in the readings' order.
 pub data Bins { stages: List<Stage>, leftovers: List<Part>, set_aside: List<SetAside> }
 
-// Whether the file has this part, and no other line has its number.
-pub spec fn is_in_file(part: Part, readings: [Reading]) -> Bool {
-  readings.count(other => other.number == part.number) == 1
+// Whether this part was read, no other reading has its number, and no earlier batch has used it.
+pub spec fn is_available(part: Part, readings: [Reading], used: Used) -> Bool {
+  not used.has(part.number)
+    and readings.count(other => other.number == part.number) == 1
     and any reading in readings { is_read_from(part, reading) }
 }
 
-// Whether a builder could make all of these stages at once from the parts in the file.
-pub spec fn is_assignment(design: Design, readings: [Reading], stages: [Stage]) -> Bool {
+// Whether a builder could make all of these stages at once from the parts that were read.
+pub spec fn is_assignment(
+  design: Design,
+  readings: [Reading],
+  used: Used,
+  stages: [Stage],
+) -> Bool {
   uses_no_part_twice(stages) and every stage in stages {
-    is_in_file(stage.c1, readings)
-      and is_in_file(stage.c2, readings)
+    is_available(stage.c1, readings, used)
+      and is_available(stage.c2, readings, used)
       and is_good_stage(design, stage.c1.value, stage.c2.value)
   }
 }
@@ -73,17 +79,17 @@ pub fn Bins.suits(self, design: Design) -> Bool {
     and not @set_aside.any(aside => aside.reading.number is some(number) and staged.has(number))
 }
 
-spec fn are_most(design: Design, readings: [Reading], stages: [Stage]) -> Bool {
+spec fn are_most(design: Design, readings: [Reading], used: Used, stages: [Stage]) -> Bool {
   every other: List<Stage> {
-    if is_assignment(design, readings, other) { other.size <= stages.size }
+    if is_assignment(design, readings, used, other) { other.size <= stages.size }
   }
 }
 
 // Whether every assignment with a smaller largest error has fewer stages.
-spec fn are_closest(design: Design, readings: [Reading], stages: [Stage]) -> Bool {
+spec fn are_closest(design: Design, readings: [Reading], used: Used, stages: [Stage]) -> Bool {
   stages.is_empty() or any worst in stages {
     is_worst_of(design, stages, worst) and every other: List<Stage> {
-      if is_assignment(design, readings, other) and all_beat(design, other, worst) {
+      if is_assignment(design, readings, used, other) and all_beat(design, other, worst) {
         other.size < stages.size
       }
     }
@@ -93,40 +99,47 @@ spec fn are_closest(design: Design, readings: [Reading], stages: [Stage]) -> Boo
 spec fn are_best(
   design: Design,
   readings: [Reading],
+  used: Used,
   wanted: StageCount?,
   stages: [Stage],
 ) -> Bool {
-  count = wanted else return are_most(design, readings, stages)
-  (stages.size == count or (stages.size < count and are_most(design, readings, stages)))
-    and are_closest(design, readings, stages)
+  count = wanted else return are_most(design, readings, used, stages)
+  (stages.size == count or (stages.size < count and are_most(design, readings, used, stages)))
+    and are_closest(design, readings, used, stages)
 }
 
-// Whether these bins are a right answer for this file.
+// Whether these bins are a right answer for these readings.
 pub spec fn is_sorting_of(
   design: Design,
   readings: [Reading],
+  used: Used,
   wanted: StageCount?,
   bins: Bins,
 ) -> Bool {
   is_sound(design, bins)
-    and is_assignment(design, readings, bins.stages)
-    and are_best(design, readings, wanted, bins.stages)
+    and is_assignment(design, readings, used, bins.stages)
+    and are_best(design, readings, used, wanted, bins.stages)
     // Each reading is listed, and there's no room for one to be listed twice.
     and (every reading in readings { is_listed(reading, bins) })
     and 2 * bins.stages.size + bins.leftovers.size + bins.set_aside.size == readings.size
     // A builder who takes a leftover from the drawer gets a good part.
     and (every part in bins.leftovers {
-      is_in_file(part, readings) and is_usable(design, part.value)
+      is_available(part, readings, used) and is_usable(design, part.value)
     })
     and every aside in bins.set_aside {
-      readings.has(aside.reading) and applies(aside.reason, aside.reading, design, readings)
+      readings.has(aside.reading) and applies(aside.reason, aside.reading, design, readings, used)
     }
 }
 
-pub fn sort_into_bins(design: Design, readings: [Reading], wanted: StageCount? = none) -> Bins {
-  claim is_sorting_of(design, readings, wanted, result)
+pub fn sort_into_bins(
+  design: Design,
+  readings: [Reading],
+  wanted: StageCount? = none,
+  used: Used = Set(),
+) -> Bins {
+  claim is_sorting_of(design, readings, used, wanted, result)
 
-  screened = screening.screen(design, readings)
+  screened = screening.screen(design, readings, used)
   by_value = screened.parts.sorted_by(part => part.value)
   stages = match wanted {
     some(count) => pairing.closest_stages(design, by_value, count)
@@ -139,7 +152,7 @@ pub fn sort_into_bins(design: Design, readings: [Reading], wanted: StageCount? =
 
   // Screening keeps every part that any assignment could use, so it costs no stage.
   prove every other: List<Stage> {
-    if is_assignment(design, readings, other) { can_build(design, by_value, other) }
+    if is_assignment(design, readings, used, other) { can_build(design, by_value, other) }
   }
 
   Bins { stages, leftovers, set_aside: screened.set_aside }

@@ -8,20 +8,31 @@ pub data Part { line: Int, number: PartNumber, value: Capacitance, carried: Bool
 pub table Reason    | explanation: Str {
   unreadable_number | "The line's first cell isn't a part number."
   unreadable_value  | "The rest of the line isn't one value in whole tenths of a picofarad."
+  already_used      | "The part is in a stage of an earlier batch."
   repeated_number   | "Another line has the same part number."
   out_of_tolerance  | "The value is outside the nominal tolerance."
 }
 
 pub data SetAside { reading: Reading, reason: Reason }
 
-// Both lists are in the file's order.
+// Both lists are in the readings' order.
 pub data Screened { parts: List<Part>, set_aside: List<SetAside> }
 
+// Part numbers that are in the stages of earlier batches.
+pub type Used = Set<PartNumber>
+
 // Whether `reason` is true of this reading.
-pub spec fn applies(reason: Reason, reading: Reading, design: Design, readings: [Reading]) -> Bool {
+pub spec fn applies(
+  reason: Reason,
+  reading: Reading,
+  design: Design,
+  readings: [Reading],
+  used: Used,
+) -> Bool {
   match reason {
     :unreadable_number => reading.number is none
     :unreadable_value => reading.value is none
+    :already_used => reading.number is some(number) and used.has(number)
     :repeated_number => {
       reading.number is not none and readings.count(other => other.number == reading.number) > 1
     }
@@ -37,7 +48,7 @@ pub spec fn is_read_from(part: Part, reading: Reading) -> Bool {
     and reading.carried == part.carried
 }
 
-pub fn screen(design: Design, readings: [Reading]) -> Screened {
+pub fn screen(design: Design, readings: [Reading], used: Used) -> Screened {
   // No reading is lost, and nothing is made up.
   claim result.parts.size + result.set_aside.size == readings.size
   claim every reading in readings {
@@ -52,16 +63,18 @@ pub fn screen(design: Design, readings: [Reading]) -> Screened {
   claim every aside in result.set_aside { readings.has(aside.reading) }
 
   // A reading is set aside only for a true reason.
-  claim every aside in result.set_aside { applies(aside.reason, aside.reading, design, readings) }
+  claim every aside in result.set_aside {
+    applies(aside.reason, aside.reading, design, readings, used)
+  }
 
-  // What's kept is in tolerance, and a number stands for just one part.
-  claim every part in result.parts { is_usable(design, part.value) }
+  // What's kept is in tolerance and unused, and a number stands for just one part.
+  claim every part in result.parts { is_usable(design, part.value) and not used.has(part.number) }
   claim every part in result.parts { readings.count(other => other.number == part.number) == 1 }
   claim result.parts.all_distinct(part => part.number)
 
   var parts = List<Part>(), set_aside = List<SetAside>()
   for reading in readings {
-    match judge(design, readings, reading) {
+    match judge(design, readings, used, reading) {
       :usable(part) => parts.push(part)
       :unusable(reason) => set_aside.push(SetAside { reading, reason })
     }
@@ -72,9 +85,10 @@ pub fn screen(design: Design, readings: [Reading]) -> Screened {
 
 type Verdict = usable(Part) | unusable(Reason)
 
-fn judge(design: Design, readings: [Reading], reading: Reading) -> Verdict {
+fn judge(design: Design, readings: [Reading], used: Used, reading: Reading) -> Verdict {
   number = reading.number else return :unusable(:unreadable_number)
   value = reading.value else return :unusable(:unreadable_value)
+  if used.has(number) { return :unusable(:already_used) }
   if readings.count(other => other.number == number) > 1 { return :unusable(:repeated_number) }
   if not design.can_use(value) { return :unusable(:out_of_tolerance) }
   :usable(Part { line: reading.line, number, value, carried: reading.carried })

@@ -9,8 +9,8 @@ const matched = Design {
 }
 
 // The numbers of the usable parts, and the line and reason of each reading that's set aside.
-fn screened(file: Str) -> (List<Int>, List<(Int, Reason)>) {
-  result = screen(matched, measurements.read_file(file))
+fn screened(file: Str, used: [PartNumber] = []) -> (List<Int>, List<(Int, Reason)>) {
+  result = screen(matched, measurements.read_file(file), Set.of(used))
   (
     result.parts.map(part => Int(part.number)),
     result.set_aside.map(it => (it.reading.line, it.reason)),
@@ -43,4 +43,16 @@ test "a part isn't both usable and set aside when one of its lines is unreadable
 test "a quoted part number counts as repeated when the rest of its line is damaged" {
   (kept, aside) = screened([`"7","1040`, `"7","1000"`, `"8","1000"`].join("\n"))
   expect kept == [8] and aside == [(1, :unreadable_value), (2, :repeated_number)]
+}
+
+test "a used number ranks after an unreadable value, and before a repeat or the tolerance" {
+  (kept, aside) = screened("1,1000\n2,OL\n3,1000\n3,1000\n4,5\n5,1000", used: [1, 2, 3, 4, 6])
+  expect kept == [5]
+  expect aside == [
+    (1, :already_used),
+    (2, :unreadable_value),
+    (3, :already_used),
+    (4, :already_used),
+    (5, :already_used),
+  ]
 }

@@ -29,7 +29,13 @@ pub Batch is store.Row
 
 pub fn Batch.new(upload: Upload, bins: Bins, created_at: Moment) -> Batch {
   // A batch doesn't keep its file, so the rules that need it are proved here, of every caller.
-  proved require binning.is_sorting_of(upload.design, upload.readings, upload.stages_wanted, bins)
+  proved require binning.is_sorting_of(
+    upload.design,
+    upload.readings,
+    Set(),
+    upload.stages_wanted,
+    bins,
+  )
   claim result.design == upload.design and result.bins == bins
   claim result.stages_wanted == upload.stages_wanted
 
