@@ -1,5 +1,4 @@
 // The routes for each builder's batches.
-import error
 import multipart
 import server/http { Created, Reply, Request, Response, SignedIn }
 import server/private_rows { Private }
@@ -7,13 +6,15 @@ import server/sheets
 import server/verbs { Verbs }
 import ./access
 import ./binning
+import ./carrying { Stock }
+import ./chains
 import ./sheet
 import ./state { Batch, database }
 import ./upload { Upload }
 import ./views { BatchList, BatchView }
 
 pub fn add_routes(edit router: http.Router<Text>) {
-  // The slowest bags take about a second, which is well over the default limit.
+  // The slowest bags take a second or two, which is well over the default limit.
   router.with(
     http.Options { max_body: 1 << 20, cpu: 10s },
     group => group.write("POST /batches", create),
@@ -25,17 +26,33 @@ pub fn add_routes(edit router: http.Router<Text>) {
 }
 
 fn create(caller: SignedIn<Text>, request: Request, form: multipart.Form) -> Response {
+  sent = request.compute(() => upload.read(form))
+  stock = if sent.from_batch is some(source) {
+    database.read(
+      request,
+      state => chains.stock_for(state, access.viewer_for(caller), source, sent),
+    )
+  } else {
+    Stock {}
+  }
+
+  readings = stock.carried + sent.readings
+  upload.check_part_count(readings.size)
+
   // This comes before the change, so that other writers don't wait for a large bag.
-  (sent, bins) = request.compute(() => {
-    read = upload.read(form)
-    (read, binning.sort_into_bins(read.design, read.readings, read.stages_wanted))
-  })
+  bins = request.compute(
+    () => binning.sort_into_bins(sent.design, readings, sent.stages_wanted, stock.used)
+  )
 
   database.write(request, caller, (state, tx) => {
+    writer = access.writer_for(tx)
+
+    // Another request may have deleted that batch or drawn on it since it was read.
+    if sent.from_batch is some(source) { chains.check_is_last(state, writer, source) }
     id = tx.new_id()
-    batch = Batch(sent, bins, tx.now)
+    batch = Batch(sent, bins, tx.now, stock)
     reply = Created(views.whole(id, batch))
-    state.batches.insert(access.writer_for(tx).key(id), Private(tx.user_id, batch))
+    state.batches.insert(writer.key(id), Private(tx.user_id, batch))
     reply.respond()
   })
 }
@@ -72,9 +89,9 @@ fn download(caller: SignedIn<Text>, request: Request, id: Str) -> Response {
 
 fn delete(caller: SignedIn<Text>, request: Request, id: Str) -> Response {
   database.write(request, caller, (state, tx) => {
-    key = access.writer_for(tx).key(id)
-    if not state.batches.has(key) { fail error.not_found() }
-    state.batches.remove(key)
+    writer = access.writer_for(tx)
+    chains.check_is_last(state, writer, id)
+    state.batches.remove(writer.key(id))
     http.empty(204)
   })
 }

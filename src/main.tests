@@ -361,6 +361,12 @@ fn wanting(count: Int) -> (Text, Text) { ("stages_wanted", "{count}") }
 
 fn path_of(made: Reply) -> Text { "/batches/{made.text_at("id")}" }
 
+fn from(source: Reply) -> (Text, Text) { ("from_batch", source.text_at("id")) }
+
+fn sheet_of(client: TestClient, made: Reply) -> List<Text> {
+  csv.rows(client.get("{path_of(made)}/sheet.csv").body, ',').map(row => row.join(","))
+}
+
 // One field of each item in one of a batch's lists.
 fn column(made: Reply, list: Str, field: Str) -> Text {
   List.filled_by(made.int_at("{list}.size"), at => made.json_at("{list}.{at}.{field}")).join(" ")
@@ -373,13 +379,19 @@ fn pairs(made: Reply) -> List<(Int, Int)> {
   })
 }
 
-test "without stages_wanted, the most stages are built and the field isn't shown" with scenarios {
+test "without stages_wanted, the most stages are built, and neither new field is shown"
+    with scenarios {
   with_server(() => {
     ann = sign_up("ann")
     made = post(ann, [], nine_parts)
     expect pairs(made) == [(1, 2), (3, 4), (5, 6)]
     expect column(made, "stages", "ratio") == "0.994872 0.999001 0.998043"
     expect not made.contains("stages_wanted") and not ann.get("/batches").contains("stages_wanted")
+    expect not made.contains("from_batch") and not ann.get("/batches").contains("from_batch")
+    expect sheet_of(ann, made)[..2] == [
+      "status,stage,position,part,value_pf,line,reason,text,ratio,carried",
+      "assigned,1,C1,1,9700.0,1,,,0.994872,",
+    ]
 
     refused = post(ann, [("stages_wanted", each("0", "2501", "1.5", "four"))], nine_parts)
     expect refused.status() == 400 and refused.text_at("field") == "stages_wanted"
@@ -410,5 +422,117 @@ test "the order with less error is used only if stages_wanted is given" with sce
     expect pairs(closest) == [(2, 1)] and column(closest, "stages", "ratio") == "1.010000"
     usual = post(ann, [("ratio_max", "1.03")], "1,10000 2,10100")
     expect pairs(usual) == [(1, 2)] and column(usual, "stages", "ratio") == "0.990099"
+  })
+}
+
+fn post_b(ann: TestClient, a: Reply) -> Reply {
+  post(ann, [
+    from(a),
+    wanting(1),
+    ("c1_nominal", "11nF"),
+    ("c2_nominal", "10nF"),
+    ("ratio_min", "1.12"),
+    ("ratio_max", "1.14"),
+  ])
+}
+
+// Three batches, each of which draws on the one before.
+fn post_chain(ann: TestClient) -> (Reply, Reply, Reply) {
+  a = post(ann, [wanting(2)], nine_parts)
+  b = post_b(ann, a)
+  (a, b, post(ann, [from(b)], "3,10000 9,9710 7,10490 10,10480"))
+}
+
+test "a batch carries another's spare parts to a new design, and leaves that one alone"
+    with scenarios {
+  with_server(() => {
+    ann = sign_up("ann")
+    a = post(ann, [wanting(2)], nine_parts)
+    expect pairs(a) == [(3, 4), (5, 6)] and column(a, "leftovers", "part") == "1 2 7"
+    expect column(a, "set_aside", "part") == "8 9" and not a.contains("carried")
+    expect column(a, "set_aside", "reason") == `"out_of_tolerance" "unreadable_value"`
+    a_sheet = sheet_of(ann, a)
+
+    b = post_b(ann, a)
+    expect b.json_at("stages")
+      == `[{"stage":1,"c1":{"part":8,"value_pf":11000.0,"line":8,"carried":true},`
+        + `"c2":{"part":2,"value_pf":9750.0,"line":2,"carried":true},"ratio":1.128205}]`
+    expect b.json_at("leftovers")
+      == `[{"part":1,"value_pf":9700.0,"line":1,"carried":true},`
+        + `{"part":7,"value_pf":10490.0,"line":7,"carried":true}]`
+    expect b.json_at("set_aside") == "[]" and b.text_at("from_batch") == a.text_at("id")
+    expect ann.get("/batches").text_at("batches.0.from_batch") == a.text_at("id")
+    expect ann.get(path_of(a)).body == a.body and sheet_of(ann, a) == a_sheet
+  })
+}
+
+test "a file adds parts to a chain, unless their numbers are used or carried" with scenarios {
+  with_server(() => {
+    ann = sign_up("ann")
+    (_, _, c) = post_chain(ann)
+    expect sheet_of(ann, c)[1..] == [
+      "assigned,1,C1,1,9700.0,1,,,0.998970,yes",
+      "assigned,1,C2,9,9710.0,2,,,0.998970,",
+      "left over,,,10,10480.0,4,,,,",
+      "set aside,,,7,10490.0,7,Another line has the same part number.,,,yes",
+      "set aside,,,3,10000.0,1,The part is in a stage of an earlier batch.,'3,10000,,",
+      "set aside,,,7,10490.0,3,Another line has the same part number.,'7,10490,,",
+    ]
+    expect column(c, "set_aside", "reason") == `"repeated_number" "already_used" "repeated_number"`
+    expect c.text_at("set_aside.0.text") == "" and c.json_at("set_aside.0.carried") == "true"
+  })
+}
+
+fn is_refused_for(reply: Reply, later: Reply) -> Bool {
+  reply.status() == 409 and reply.text_at("message").contains(later.text_at("id"))
+}
+
+test "a batch that's drawn on can't be drawn on again or deleted, even after a crash"
+    with scenarios {
+  with_server(() => {
+    (ann, bo) = (sign_up("ann"), sign_up("bo"))
+    (a, b, c) = post_chain(ann)
+    listed = ann.get("/batches").body
+    kill()
+    start([])
+    expect is_refused_for(post(ann, [from(a)]), b) and is_refused_for(ann.delete(path_of(a)), b)
+    expect is_refused_for(ann.delete(path_of(b)), c)
+
+    unknown = post(bo, [("from_batch", each("nothing", "0".repeat(40_000)))])
+    expect unknown.status() == 404 and post(bo, [from(a)]).body == unknown.body
+    expect bo.delete(path_of(a)).status() == 404
+    expect ann.get("/batches").body == listed and bo.get("/batches").int_at("batches.size") == 0
+  })
+}
+
+test "deleting a batch frees the one before, and one of two requests at once gets it"
+    with scenarios {
+  with_server(() => {
+    ann = sign_up("ann")
+    (a, b, c) = post_chain(ann)
+    expect ann.delete(path_of(c)).status() == 204 and ann.delete(path_of(b)).status() == 204
+
+    replies = simulate(only: [], () => tasks.map_index(2, _ => post(ann, [from(a)])))
+    [made, refused] = replies.sorted_by(reply => reply.status()) else panic("there are two")
+    expect made.status() == 201 and is_refused_for(refused, made)
+    expect pairs(made) == [(1, 2)] and column(made, "leftovers", "part") == "7"
+    expect made.json_at("set_aside")
+      == `[{"part":8,"value_pf":11000.0,"line":8,"text":"","reason":"out_of_tolerance",`
+        + `"explanation":"The value is outside the nominal tolerance.","carried":true}]`
+  })
+}
+
+test "carried parts and the file's together number from 1 to 5,000" with scenarios {
+  set_time_limit(2m)
+  with_server(() => {
+    ann = sign_up("ann")
+    used_up = post(ann, [wanting(2)], four_parts)
+    expect post(ann, [from(used_up)]).status() == 400
+    expect post(ann, [from(used_up)], "part,value").status() == 400
+
+    one_left = post(ann, [from(used_up)], "5,10000")
+    expect post(ann, [from(one_left)], "? ".repeat(5000)).status() == 413
+    full = post(ann, [from(one_left)], "? ".repeat(4999))
+    expect full.status() == 201 and post(ann, [from(full)], "").int_at("leftovers.size") == 1
   })
 }

@@ -4,6 +4,7 @@ import server/private_rows { Private }
 import server/saved_state { Tx }
 import server/store
 import ./binning { Bins }
+import ./carrying { Stock }
 import ./design { Design }
 import ./pairing { StageCount }
 import ./units { Ratio }
@@ -20,6 +21,7 @@ pub type Batch {
   pub readonly design: Design,
   pub readonly bins: Bins,
   pub readonly stages_wanted: StageCount? = none,
+  pub readonly from_batch: Text? = none,
 }
   // No part is in two stages, every stage is within tolerance and this design's band, and no part
   // that's left over or set aside is in a stage.
@@ -27,17 +29,17 @@ pub type Batch {
 
 pub Batch is store.Row
 
-pub fn Batch.new(upload: Upload, bins: Bins, created_at: Moment) -> Batch {
+pub fn Batch.new(upload: Upload, bins: Bins, created_at: Moment, stock: Stock = Stock {}) -> Batch {
   // A batch doesn't keep its file, so the rules that need it are proved here, of every caller.
   proved require binning.is_sorting_of(
     upload.design,
-    upload.readings,
-    Set(),
+    stock.carried + upload.readings,
+    stock.used,
     upload.stages_wanted,
     bins,
   )
   claim result.design == upload.design and result.bins == bins
-  claim result.stages_wanted == upload.stages_wanted
+  claim result.stages_wanted == upload.stages_wanted and result.from_batch == upload.from_batch
 
   Batch {
     name: upload.name,
@@ -46,11 +48,25 @@ pub fn Batch.new(upload: Upload, bins: Bins, created_at: Moment) -> Batch {
     design: upload.design,
     bins,
     stages_wanted: upload.stages_wanted,
+    from_batch: upload.from_batch,
+  }
+}
+
+// Finds a batch by the key of the one that it draws on. No two may draw on the same one.
+pub data BatchIndexes { source: store.Index<(Text, Text)> }
+
+pub BatchIndexes is store.Indexes<(Text, Text), Private<Batch>> {
+  fn add_keys(edit self, key: (Text, Text), stored: Private<Batch>) {
+    if stored.read_for_index(@source).from_batch is some(id) { @source.add_unique((key.0, id)) }
   }
 }
 
 // A batch's key is its owner and its id.
-pub type State { pub batches: store.Table<(Text, Text), Private<Batch>> = store.Table() }
+pub type State {
+  pub batches: store.Table<(Text, Text), Private<Batch>, store.InMemory, BatchIndexes> =
+    store.Table(),
+}
+
 pub State is store.Tables
 
 pub const database = saved_state.Database<State>.new()

@@ -13,6 +13,7 @@ pub data Upload {
   target_q: Ratio?,
   design: Design,
   stages_wanted: StageCount? = none,
+  from_batch: Text? = none,
   readings: List<Reading>,
 }
 
@@ -21,31 +22,58 @@ const file_field = "measurements"
 const text_fields: List<Text> = [
   "name", "target_q", "c1_nominal", "c2_nominal", "tolerance", "ratio_min", "ratio_max",
   "stages_wanted",
+  "from_batch",
 ]
 
 // Fails with a 400 that names the field at fault, or with 413 if the file has too many lines.
 pub fn read(form: multipart.Form) -> Upload {
   claim if succeeds {
-    form.file(file_field) is some(file) and are_readings_of(result.readings, lines_in(file.content))
+    if form.file(file_field) is some(file) {
+      are_readings_of(result.readings, lines_in(file.content))
+    } else {
+      result.from_batch is not none and result.readings.is_empty()
+    }
   }
 
-  refuse_unknown_fields(form)
   fields = form.fields
+  from_batch = sent(fields, "from_batch").map(id => Text(id))
+  needs_file = from_batch is none
+  refuse_unknown_fields(form, needs_file)
   name = BatchName.of(sent(fields, "name") else "")
   Upload {
     name: error.check_field("name", name, "must have at most 200 characters"),
     target_q: if sent(fields, "target_q") is none { none } else { ratio(fields, "target_q") },
     design: read_design(fields),
     stages_wanted: read_stages_wanted(fields),
-    readings: read_measurements(form),
+    from_batch,
+    readings: read_measurements(form, needs_file),
+  }
+}
+
+// Fails with 400 or 413 unless a batch may have this many parts, carried and uploaded together.
+pub fn check_part_count(count: Int) {
+  claim succeeds == (1 <= count <= 5_000)
+
+  if count < 1 {
+    fail invalid(file_field, "needs a part, since from_batch has none to carry")
+  }
+
+  if count > max_lines {
+    fail error.with_field(
+      error.new(413, "may have at most {max_lines} parts, with those carried"),
+      file_field,
+    )
   }
 }
 
 // Otherwise a misspelled c2_nominal would give another design, and a second file would be lost.
-fn refuse_unknown_fields(form: multipart.Form) {
-  for (name, _) in form.fields.all {
-    if name == file_field { fail invalid(name, "must be sent as a file") }
-    if not text_fields.has(name) { fail invalid(name, "isn't a field of this form") }
+fn refuse_unknown_fields(form: multipart.Form, needs_file: Bool) {
+  for (name, value) in form.fields.all {
+    if name == file_field {
+      if needs_file or not value.trim().is_empty() { fail invalid(name, "must be sent as a file") }
+    } else if not text_fields.has(name) {
+      fail invalid(name, "isn't a field of this form")
+    }
   }
 
   for file in form.files {
@@ -77,13 +105,17 @@ fn read_stages_wanted(fields: multipart.Fields) -> StageCount? {
   fail invalid("stages_wanted", "must be a whole number from 1 to 2500")
 }
 
-fn read_measurements(form: multipart.Form) -> List<Reading> {
-  file = form.file(file_field) else fail invalid(file_field, "is needed")
+fn read_measurements(form: multipart.Form, needs_file: Bool) -> List<Reading> {
+  file = form.file(file_field) else {
+    if needs_file { fail invalid(file_field, "is needed") }
+    return []
+  }
+
   readings = measurements.read_file(file.content) catch _ {
     fail error.with_field(error.new(413, "may have at most {max_lines} parts"), file_field)
   }
 
-  if readings.is_empty() { fail invalid(file_field, "has no parts") }
+  if needs_file and readings.is_empty() { fail invalid(file_field, "has no parts") }
   readings
 }
 

@@ -99,3 +99,12 @@ test "a form needs one file, with 1 to 5,000 parts" {
   expect refusal([], [file, file]).starts_with("400")
   expect refusal([], [("measurements", "1,1\n".repeat(5001))]) == "413 measurements"
 }
+
+test "with from_batch, the file may be missing, blank or empty" {
+  source: (Text, Text) = ("from_batch", " a1 ")
+  expect upload_with([source], []).from_batch == "a1"
+  expect upload_with([source, ("measurements", "")], []).readings.is_empty()
+  expect upload_with([source], [("measurements", "")]).readings.is_empty()
+  expect refusal([source, ("measurements", "1,1000")], []) == "400 measurements"
+  expect refusal([("from_batch", "")], []) == "400 measurements"
+}

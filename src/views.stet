@@ -12,6 +12,7 @@ pub data BatchView {
   created_at: Moment,
   design: DesignView,
   stages_wanted: Int?,
+  from_batch: Text?,
   stages: List<StageView>,
   leftovers: List<PartView>,
   set_aside: List<SetAsideView>,
@@ -48,6 +49,7 @@ pub data Summary {
   name: Text,
   created_at: Moment,
   stages_wanted: Int?,
+  from_batch: Text?,
   stage_count: Int,
   leftover_count: Int,
   set_aside_count: Int,
@@ -63,6 +65,7 @@ pub fn summary(id: Str, batch: Batch) -> Summary {
     name: batch.name,
     created_at: batch.created_at,
     stages_wanted: batch.stages_wanted,
+    from_batch: batch.from_batch,
     stage_count: batch.bins.stages.size,
     leftover_count: batch.bins.leftovers.size,
     set_aside_count: batch.bins.set_aside.size,
@@ -107,7 +110,7 @@ pub fn whole(id: Str, batch: Batch) -> BatchView {
     and result.design.tolerance_percent == batch.design.tolerance
     and result.design.ratio_min == batch.design.ratio_min
     and result.design.ratio_max == batch.design.ratio_max
-  claim result.stages_wanted == batch.stages_wanted
+  claim result.stages_wanted == batch.stages_wanted and result.from_batch == batch.from_batch
 
   (design, bins) = (batch.design, batch.bins)
   BatchView {
@@ -123,6 +126,7 @@ pub fn whole(id: Str, batch: Batch) -> BatchView {
       ratio_max: design.ratio_max,
     },
     stages_wanted: batch.stages_wanted,
+    from_batch: batch.from_batch,
     stages: List.filled_by(bins.stages.size, at => {
       StageView {
         stage: at + 1,
