@@ -1,10 +1,10 @@
 // Batches that draw on each other form a chain. It can't branch, and it only loses its last batch.
 import error
 import ./access { Viewer }
-import ./carrying { Stock, are_carried_from }
+import ./carrying { Stock }
 import ./measurements { PartNumber }
 import ./screening { Used }
-import ./state { State }
+import ./state { Batch, State }
 import ./upload { Upload }
 
 // What this upload takes from the batch `id`. It stays true for as long as that batch exists.
@@ -16,7 +16,7 @@ pub fn stock_for(state: State, viewer: Viewer, id: Str, sent: Upload) -> Stock {
 
 // Those of `numbers` that are in a stage of the batch `id`, or of an earlier one in its chain. A
 // chain may have used millions, so the others aren't collected.
-pub fn used_among(state: State, viewer: Viewer, id: Str, numbers: Set<PartNumber>) -> Used {
+fn used_among(state: State, viewer: Viewer, id: Str, numbers: Set<PartNumber>) -> Used {
   var used = Used(), next: Text? = Text(id)
   while next is some(at) {
     next = state.batches.read(viewer.key(at), stored => {
@@ -31,6 +31,15 @@ pub fn used_among(state: State, viewer: Viewer, id: Str, numbers: Set<PartNumber
   }
 
   used
+}
+
+// Whether a new batch's source, if any, was saved before this change, and its chain has used none
+// of the parts in the new stages.
+pub fn can_follow(before: State, writer: Viewer, batch: Batch) -> Bool {
+  source = batch.from_batch else return true
+  stages = batch.bins.stages
+  numbers = Set.of(stages.map(stage => stage.c1.number) + stages.map(stage => stage.c2.number))
+  before.batches.has(writer.key(source)) and used_among(before, writer, source, numbers).is_empty()
 }
 
 // Fails with 404 unless the viewer has this batch, and with 409 if another draws on it.

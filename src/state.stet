@@ -3,8 +3,10 @@
 import server/private_rows { Private }
 import server/saved_state { Tx }
 import server/store
+import ./access
 import ./binning { Bins }
 import ./carrying { Stock }
+import ./chains
 import ./design { Design }
 import ./pairing { StageCount }
 import ./units { Ratio }
@@ -99,6 +101,22 @@ pub State is saved_state.Stored {
 
     kept_never_edited = tx.keeps_rule("a saved batch never changes", never_edited)
     proved require kept_never_edited
+
+    // The index sees to it that a chain doesn't branch.
+    no_gap = batches.all_changes(before.batches, (key, _, now) => {
+      now is not none or batches.count_by(it => it.source, key) == 0
+    })
+
+    tx.guard_rule("a batch stays for as long as it's drawn on", no_gap)
+
+    // This checks the whole chain again, whatever the route read before the change.
+    writer = access.writer_for(tx)
+    no_reuse = batches.all_changes(before.batches, (_, _, now) => {
+      stored = now else return true
+      access.read_batch(writer, stored) is some(batch) and chains.can_follow(before, writer, batch)
+    })
+
+    tx.guard_rule("a batch draws on a saved one, and reuses no part of its chain", no_reuse)
 
     // A request may break this rule, so it has a message, which is sent with a 409.
     tx.guard_rule(
