@@ -1,6 +1,7 @@
 // These tests run the real server on a simulated network, disk and clock.
 import csv
 import multipart
+import random
 import tasks
 import server/access_test { Customer }
 import server/request_search
@@ -297,7 +298,9 @@ test "whatever fails, an accepted batch is kept and a retry doesn't save it twic
 // The tests that take this find each route by themselves.
 fn set_up_customer(name: Str) -> Customer {
   (owner, spare) = (sign_up(name), log_in(name))
-  expect send(owner, form_of("{name}'s filter", bag + "{name}'s note")).status() == 201
+  form = form_of("{name}'s filter", bag + "{name}'s note") catch _ { panic("the form is valid") }
+  first = send(owner, form)
+  expect first.status() == 201 and post(owner, [from(first)]).status() == 201
   Customer { people: [owner], leavers: [(spare, spare.new_request("POST", "/logout", ""))] }
 }
 
@@ -534,5 +537,144 @@ test "carried parts and the file's together number from 1 to 5,000" with scenari
     expect post(ann, [from(one_left)], "? ".repeat(5000)).status() == 413
     full = post(ann, [from(one_left)], "? ".repeat(4999))
     expect full.status() == 201 and post(ann, [from(full)], "").int_at("leftovers.size") == 1
+  })
+}
+
+// A plain model of a chain's last batch. A piece is a line or a carried part, in picofarads.
+data Piece { number: Int, value: Int?, line: Int, carried: Bool }
+data Link { made: Reply, spare: List<Piece>, used: List<Int> }
+
+// Why the ticket sets this piece aside under design D with this nominal value, or "" if it doesn't.
+fn reason_for(piece: Piece, pieces: [Piece], used: [Int], nominal: Int) -> Text {
+  value = piece.value else return "unreadable_value"
+  if used.has(piece.number) { return "already_used" }
+  if pieces.count(other => other.number == piece.number) > 1 { return "repeated_number" }
+  if (value - nominal).abs() * 20 > nominal { "out_of_tolerance" } else { "" }
+}
+
+fn piece_at(made: Reply, path: Str) -> Piece {
+  shown = made.json_at(path)
+  Piece {
+    number: made.int_at("{path}.part"),
+    value: if shown.contains("value_pf") {
+      made.json_at("{path}.value_pf").trim_suffix(".0").to_int()
+    } else {
+      none
+    },
+    line: made.int_at("{path}.line"),
+    carried: shown.contains(`"carried":true`),
+  }
+}
+
+fn pieces_in(made: Reply, list: Str, field: Str = "") -> List<Piece> {
+  List.filled_by(made.int_at("{list}.size"), at => piece_at(made, "{list}.{at}{field}"))
+}
+
+// Uploads a few lines whose numbers often clash with the chain's, and checks where each part goes.
+fn extend_chain(ann: TestClient, last: Link?, edit rng: random.Rng) -> Link {
+  lines = List.filled_by(1 + rng.below(8), at => {
+    value: Int? = if rng.below(10) == 0 { none } else { 9_400 + 100 * rng.below(14) }
+    Piece { number: rng.below(30), value, line: at + 1, carried: false }
+  })
+
+  nominal = 9_800 + 400 * rng.below(2)
+  var fields: List<(Text, Text)> = [("c1_nominal", "{nominal}")]
+  var pieces = copy lines
+  var used = List<Int>()
+  if rng.below(2) == 0 { fields.push(wanting(1)) }
+  if last is some(link) {
+    fields.push(from(link.made))
+    (pieces, used) = (link.spare + lines, link.used)
+  }
+
+  made = post(
+    ann,
+    fields,
+    lines.map(it => "{it.number},{it.value.map(pf => "{pf}") else "OL"}").join(" "),
+  )
+  reason = Map.of(pieces, piece => (piece, reason_for(piece, pieces, used, nominal)))
+  (good, bad) =
+    (pieces.filter(it => reason.get(it) == ""), pieces.filter(it => reason.get(it) != ""))
+  expect pieces_in(made, "set_aside") == bad
+  for at, piece in bad {
+    expect reason.get(piece) == made.text_at("set_aside.{at}.reason")
+  }
+
+  staged = pieces_in(made, "stages", ".c1") + pieces_in(made, "stages", ".c2")
+  leftovers = good.filter(piece => not staged.has(piece))
+  expect pieces_in(made, "leftovers") == leftovers and staged.size + leftovers.size == good.size
+  used += staged.map(piece => piece.number)
+  expect Set.of(used).size == used.size
+
+  spare = leftovers + bad.filter(piece => reason.get(piece) == "out_of_tolerance")
+  Link {
+    made,
+    spare: spare.map(it => Piece { ..it, carried: true }).sorted_by(it => it.number),
+    used,
+  }
+}
+
+test "a chain that grows and shrinks uses no part twice, and loses none" (seed: u64)
+    with scenarios {
+  set_time_limit(2m)
+  with_server(() => {
+    ann = sign_up("ann")
+    var rng = random.new(seed), chain = List<Link>()
+    for _ in 0..12 {
+      match rng.below(6) {
+        0 => if chain.pop() is some(last) { expect ann.delete(path_of(last.made)).status() == 204 }
+        1 => {
+          kill()
+          start([])
+        }
+        else => chain.push(extend_chain(ann, chain.last(), edit rng))
+      }
+    }
+
+    for at, link in chain {
+      expect ann.get(path_of(link.made)).body == link.made.body
+      if at > 0 {
+        expect is_refused_for(ann.delete(path_of(chain[at - 1].made)), link.made)
+      }
+    }
+
+    expect ann.delete("/me").status() == 204
+    expect sign_up("ann").get("/batches").int_at("batches.size") == 0
+  })
+}
+
+test "a batch that's deleted and drawn on at once is only one of those" with scenarios {
+  with_server(() => {
+    ann = sign_up("ann")
+    a = post(ann, [wanting(2)], nine_parts)
+    statuses = simulate(only: [], () => tasks.map_index(2, at => {
+      if at == 0 { post(ann, [from(a)]).status() } else { ann.delete(path_of(a)).status() }
+    }))
+
+    left = ann.get("/batches").int_at("batches.size")
+    expect (statuses == [201, 409] and left == 2) or (statuses == [404, 204] and left == 0)
+  })
+}
+
+test "whatever fails, just one batch draws on another" with scenarios {
+  with_server(() => {
+    ann = sign_up("ann")
+    a = post(ann, [wanting(2)], nine_parts)
+    replies = simulate(() => tasks.map_index(3, _ => post(ann, [from(a)])))
+    made = (replies + [post(ann, [from(a)])]).filter(reply => reply.end is :status(201))
+
+    listed = ann.get("/batches")
+    expect listed.int_at("batches.size") == 2 and made.size <= 1
+    expect listed.text_at("batches.0.from_batch") == a.text_at("id")
+    for reply in made { expect ann.get(path_of(reply)).body == reply.body }
+  })
+}
+
+test "a repeat of a request that drew on a batch is told that it's already done" with scenarios {
+  with_server(() => {
+    ann = sign_up("ann")
+    (a, keyed) = (post(ann, [wanting(2)], nine_parts), ann.with_header("idempotency-key", "k"))
+    expect post(keyed, [from(a)]).status() == 201
+    expect post(keyed, [from(a)]).text_at("error") == "already_done"
   })
 }
