@@ -1,5 +1,5 @@
-// Runs the largest bag through the built server, and reads it back after a kill. The program's path
-// is in PROGRAM, a free port in PORT, and its address in URL.
+// Runs the largest bags through the built server, and reads one back after a kill. The program's
+// path is in PROGRAM, a free port in PORT, and its address in URL.
 import csv
 import exec
 import json { Json }
@@ -9,7 +9,9 @@ import web
 
 data Login is Json { name: Text, password: Text }
 data Joined is Json { token: Text }
-data Created is Json { id: Text }
+data Created is Json { id: Text, stages: List<Stage> }
+data Stage { c1: Part, c2: Part }
+data Part { part: Int, carried: Bool = false }
 
 const part_count = 5_000
 
@@ -29,17 +31,52 @@ fn hard_bag() -> Text {
   List.filled_by(part_count, i => "{i + 1},{values[i % 4]}\n").join("")
 }
 
-fn upload(api: web.Client) -> Created {
+// The same, but no two values are equal, so there are millions of errors to search among.
+fn spread_bag() -> Text {
+  values = [100_000, 120_000, 140_000, 150_000]
+  List.filled_by(part_count, i => "{i + 1},{values[i % 4] + i / 4}\n").join("")
+}
+
+fn upload(api: web.Client, parts: [multipart.Part]) -> Created {
+  form = multipart.encode(parts)
+  json.decode<Created>(api.post("/batches", :bytes(form.content_type, form.body)).body)
+}
+
+fn upload_hard_bag(api: web.Client) -> Created {
   bag = hard_bag()
-  form = multipart.encode([
+  upload(api, [
     :field("c1_nominal", "125"),
     :field("tolerance", "20"),
     :field("ratio_min", "1.2"),
     :field("ratio_max", "1.4"),
     :file("measurements", "bag.csv", "text/csv", bag),
   ])
+}
 
-  json.decode<Created>(api.post("/batches", :bytes(form.content_type, form.body)).body)
+// Takes the closest two stages of a full bag, and then all the rest in a second batch.
+fn check_chain(api: web.Client) {
+  bag = spread_bag()
+  design: List<multipart.Part> = [
+    :field("c1_nominal", "125nF"),
+    :field("tolerance", "25"),
+    :field("ratio_min", "1.15"),
+    :field("ratio_max", "1.45"),
+  ]
+
+  first = upload(
+    api,
+    design + [:field("stages_wanted", "2"), :file("measurements", "bag.csv", "text/csv", bag)],
+  )
+  rest = upload(api, design + [:field("stages_wanted", "2500"), :field("from_batch", first.id)])
+  if first.stages.size != 2 or not rest.stages.all(it => it.c1.carried and it.c2.carried) {
+    panic("the spare parts weren't carried")
+  }
+
+  stages = first.stages + rest.stages
+  numbers = stages.map(it => it.c1.part) + stages.map(it => it.c2.part)
+  if numbers.size != part_count or Set.of(numbers).size != part_count {
+    panic("the chain's stages don't have each part once")
+  }
 }
 
 fn main() {
@@ -48,7 +85,7 @@ fn main() {
   login = Login { name: "ann", password: "a long password" }
   token = api.post_json<Joined>("/join", json.encode(login)).token
   api.auth = web.bearer_from_secret(copy token, url)
-  id = upload(api).id
+  id = upload_hard_bag(api).id
 
   _ = exec.stop(server, :kill, 0s)
   server = start()
@@ -64,5 +101,6 @@ fn main() {
   }
 
   if not rows.all(row => row[0] == "assigned") { panic("a stage wasn't built") }
+  check_chain(api)
   if exec.stop(server, :term, 10s) is not :exited(0) { panic("the server didn't stop cleanly") }
 }
