@@ -5,11 +5,11 @@ import server/private_rows { Private }
 import server/sheets
 import server/verbs { Verbs }
 import ./access
-import ./binning
+import ./binning { Bins }
 import ./carrying { Stock }
 import ./chains
 import ./sheet
-import ./state { Batch, database }
+import ./state { Batch, database, is_sorting_for }
 import ./upload { Upload }
 import ./views { BatchList, BatchView }
 
@@ -27,22 +27,10 @@ pub fn add_routes(edit router: http.Router<Text>) {
 
 fn create(caller: SignedIn<Text>, request: Request, form: multipart.Form) -> Response {
   sent = request.compute(() => upload.read(form))
-  stock = if sent.from_batch is some(source) {
-    database.read(
-      request,
-      state => chains.stock_for(state, access.viewer_for(caller), source, sent),
-    )
-  } else {
-    Stock {}
-  }
-
-  readings = stock.carried + sent.readings
-  upload.check_part_count(readings.size)
+  stock = database.read(request, state => chains.stock_for(state, access.viewer_for(caller), sent))
 
   // This comes before the change, so that other writers don't wait for a large bag.
-  bins = request.compute(
-    () => binning.sort_into_bins(sent.design, readings, sent.stages_wanted, stock.used)
-  )
+  bins = request.compute(() => sort(sent, stock))
 
   database.write(request, caller, (state, tx) => {
     writer = access.writer_for(tx)
@@ -55,6 +43,14 @@ fn create(caller: SignedIn<Text>, request: Request, form: multipart.Form) -> Res
     state.batches.insert(writer.key(id), Private(tx.user_id, batch))
     reply.respond()
   })
+}
+
+fn sort(sent: Upload, stock: Stock) -> Bins {
+  claim if succeeds { is_sorting_for(sent, stock, result) }
+
+  readings = stock.carried + sent.readings
+  upload.check_part_count(readings.size)
+  binning.sort_into_bins(sent.design, readings, sent.stages_wanted, stock.used)
 }
 
 type PageSize = Int where 1 <= it <= 100

@@ -103,6 +103,7 @@ spec fn are_best(
   wanted: StageCount?,
   stages: [Stage],
 ) -> Bool {
+  opaque
   count = wanted else return are_most(design, readings, used, stages)
   (stages.size == count or (stages.size < count and are_most(design, readings, used, stages)))
     and are_closest(design, readings, used, stages)
@@ -141,19 +142,40 @@ pub fn sort_into_bins(
 
   screened = screening.screen(design, readings, used)
   by_value = screened.parts.sorted_by(part => part.value)
-  stages = match wanted {
-    some(count) => pairing.closest_stages(design, by_value, count)
-    none => pairing.best_stages(design, by_value)
-  }
-
-  leftovers = screened.parts.filter(part => not stages.any(stage => stage.holds(part)))
-
-  proof each_stage_takes_two(design, screened.parts, stages)
 
   // Screening keeps every part that any assignment could use, so it costs no stage.
   prove every other: List<Stage> {
     if is_assignment(design, readings, used, other) { can_build(design, by_value, other) }
   }
 
-  Bins { stages, leftovers, set_aside: screened.set_aside }
+  stages = choose_stages(design, by_value, wanted)
+  proof best_of_parts_is_best(design, readings, used, by_value, wanted, stages)
+  leftovers = screened.parts.filter(part => not stages.any(stage => stage.holds(part)))
+
+  proof each_stage_takes_two(design, screened.parts, stages)
+
+  bins = Bins { stages, leftovers, set_aside: screened.set_aside }
+  prove is_assignment(design, readings, used, bins.stages)
+  prove every aside in bins.set_aside {
+    if aside.reading.number is some(number) { not is_staged(number, bins.stages) }
+  }
+
+  prove is_sound(design, bins)
+  prove every reading in readings { is_listed(reading, bins) }
+  prove 2 * bins.stages.size + bins.leftovers.size + bins.set_aside.size == readings.size
+  prove every part in bins.leftovers {
+    is_available(part, readings, used) and is_usable(design, part.value)
+  }
+
+  bins
+}
+
+fn choose_stages(design: Design, by_value: [Part], wanted: StageCount?) -> List<Stage> {
+  proved require by_value.all_distinct(part => part.number)
+  claim can_build(design, by_value, result) and are_best_of_parts(design, by_value, wanted, result)
+
+  match wanted {
+    some(count) => pairing.closest_stages(design, by_value, count)
+    none => pairing.best_stages(design, by_value)
+  }
 }

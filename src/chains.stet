@@ -7,8 +7,9 @@ import ./screening { Used }
 import ./state { Batch, State }
 import ./upload { Upload }
 
-// What this upload takes from the batch `id`. It stays true for as long as that batch exists.
-pub fn stock_for(state: State, viewer: Viewer, id: Str, sent: Upload) -> Stock {
+// What this upload takes from the batch that it draws on. It stays true while that batch exists.
+pub fn stock_for(state: State, viewer: Viewer, sent: Upload) -> Stock {
+  id = sent.from_batch else return Stock {}
   carried = carrying.carried_from(access.batch(state, viewer, id).bins)
   numbers = (carried + sent.readings).filter_map(reading => reading.number)
   Stock { carried, used: used_among(state, viewer, id, Set.of(numbers)) }

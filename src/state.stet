@@ -31,15 +31,21 @@ pub type Batch {
 
 pub Batch is store.Row
 
-pub fn Batch.new(upload: Upload, bins: Bins, created_at: Moment, stock: Stock = Stock {}) -> Batch {
-  // A batch doesn't keep its file, so the rules that need it are proved here, of every caller.
-  proved require binning.is_sorting_of(
+// Whether the bins are a right answer for the carried parts and the file's together.
+pub spec fn is_sorting_for(upload: Upload, stock: Stock, bins: Bins) -> Bool {
+  opaque
+  binning.is_sorting_of(
     upload.design,
     stock.carried + upload.readings,
     stock.used,
     upload.stages_wanted,
     bins,
   )
+}
+
+pub fn Batch.new(upload: Upload, bins: Bins, created_at: Moment, stock: Stock = Stock {}) -> Batch {
+  // A batch doesn't keep its file, so the rules that need it are proved here, of every caller.
+  proved require is_sorting_for(upload, stock, bins)
   claim result.design == upload.design and result.bins == bins
   claim result.stages_wanted == upload.stages_wanted and result.from_batch == upload.from_batch
 

@@ -24,3 +24,42 @@ proof fn each_stage_takes_two(design: Design, parts: [Part], stages: [Stage]) {
     part => not is_staged(part.number, stages),
   )
 }
+
+// The same as `are_best`, but among screened parts and not readings.
+spec fn are_best_of_parts(
+  design: Design,
+  parts: [Part],
+  wanted: StageCount?,
+  stages: [Stage],
+) -> Bool {
+  opaque
+  is_most = every other: List<Stage> {
+    if can_build(design, parts, other) { other.size <= stages.size }
+  }
+
+  count = wanted else return is_most
+  (stages.size == count or (stages.size < count and is_most))
+    and (stages.is_empty() or any worst in stages {
+      is_worst_of(design, stages, worst) and every other: List<Stage> {
+        if can_build(design, parts, other) and all_beat(design, other, worst) {
+          other.size < stages.size
+        }
+      }
+    })
+}
+
+proof fn best_of_parts_is_best(
+  design: Design,
+  readings: [Reading],
+  used: Used,
+  parts: [Part],
+  wanted: StageCount?,
+  stages: [Stage],
+) {
+  require are_best_of_parts(design, parts, wanted, stages)
+  require every other: List<Stage> {
+    if is_assignment(design, readings, used, other) { can_build(design, parts, other) }
+  }
+
+  claim are_best(design, readings, used, wanted, stages)
+}
