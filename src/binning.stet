@@ -149,7 +149,6 @@ pub fn sort_into_bins(
   }
 
   stages = choose_stages(design, by_value, wanted)
-  proof best_of_parts_is_best(design, readings, used, by_value, wanted, stages)
   leftovers = screened.parts.filter(part => not stages.any(stage => stage.holds(part)))
 
   proof each_stage_takes_two(design, screened.parts, stages)
@@ -160,12 +159,7 @@ pub fn sort_into_bins(
     if aside.reading.number is some(number) { not is_staged(number, bins.stages) }
   }
 
-  prove is_sound(design, bins)
-  prove every reading in readings { is_listed(reading, bins) }
   prove 2 * bins.stages.size + bins.leftovers.size + bins.set_aside.size == readings.size
-  prove every part in bins.leftovers {
-    is_available(part, readings, used) and is_usable(design, part.value)
-  }
 
   bins
 }

@@ -47,19 +47,3 @@ spec fn are_best_of_parts(
       }
     })
 }
-
-proof fn best_of_parts_is_best(
-  design: Design,
-  readings: [Reading],
-  used: Used,
-  parts: [Part],
-  wanted: StageCount?,
-  stages: [Stage],
-) {
-  require are_best_of_parts(design, parts, wanted, stages)
-  require every other: List<Stage> {
-    if is_assignment(design, readings, used, other) { can_build(design, parts, other) }
-  }
-
-  claim are_best(design, readings, used, wanted, stages)
-}

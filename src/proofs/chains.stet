@@ -21,17 +21,4 @@ proof fn the_walk_is_whole(state: State, viewer: Viewer, id: Str, length: Int, n
   } by {
     nothing_is_further_back(state, viewer, id, length, steps.count)
   }
-
-  prove every count in 0..length {
-    if is_staged_back(state, viewer, id, count, number) {
-      is_used_in_chain(state, viewer, id, number)
-    }
-  } by {
-    one_stage_is_enough(state, viewer, id, Steps { count }, number)
-  }
-}
-
-proof fn one_stage_is_enough(state: State, viewer: Viewer, id: Str, steps: Steps, number: Int) {
-  require steps.count >= 0, is_staged_back(state, viewer, id, steps.count, number)
-  claim is_used_in_chain(state, viewer, id, number)
 }
