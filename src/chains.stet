@@ -137,6 +137,7 @@ pub fn check_is_last(state: State, viewer: Viewer, id: Str) {
   key = viewer.key(id)
   if not state.batches.has(key) { fail error.not_found() }
   if state.batches.find(it => it.source, key) is some(((_, later_id), _)) {
+    // The server made this id, so it's safe in a reply and in the log.
     fail error.conflict(error.any_text("Batch {later_id} draws on this batch."), code: "drawn_on")
   }
 }
