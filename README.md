@@ -1,8 +1,8 @@
 # Matched capacitor binning
 
 An HTTP service for builders of state-variable filters. Upload a list of measured capacitors with a
-stage design and a band for the ratio C1/C2. It builds as many stages as the bag allows, keeps the
-batch, and gives you a sheet that shows where each numbered part goes.
+stage design and a band for the ratio C1/C2. It builds as many stages as the bag allows, or the
+closest few, keeps the batch, and gives you a sheet that shows where each numbered part goes.
 
 ## Running it
 
@@ -26,14 +26,33 @@ account within its quota can take several hundred MB of memory, so don't open it
 
 The sheet:
 
-    status,stage,position,part,value_pf,line,reason,text
-    assigned,1,C1,2,9700.0,3,,
-    assigned,1,C2,7,9750.0,8,,
-    assigned,2,C1,3,10010.0,4,,
-    assigned,2,C2,1,10050.0,2,,
-    left over,,,6,10400.0,7,,
-    set aside,,,4,11200.0,5,The value is outside the nominal tolerance.,"4,11.2nF"
-    set aside,,,5,,6,The rest of the line isn't one value in whole tenths of a picofarad.,"5,OL"
+    status,stage,position,part,value_pf,line,reason,text,ratio,carried
+    assigned,1,C1,2,9700.0,3,,,0.994872,
+    assigned,1,C2,7,9750.0,8,,,0.994872,
+    assigned,2,C1,3,10010.0,4,,,0.996020,
+    assigned,2,C2,1,10050.0,2,,,0.996020,
+    left over,,,6,10400.0,7,,,,
+    set aside,,,4,11200.0,5,The value is outside the nominal tolerance.,"4,11.2nF",,
+    set aside,,,5,,6,The rest of the line isn't one value in whole tenths of a picofarad.,"5,OL",,
+
+A stage's `ratio` is C1/C2 to six decimal places, with halves rounded up, and is only for display.
+
+## One bag for several filters
+
+With `stages_wanted`, a batch has that many stages, or as many as possible if that's fewer. A
+stage's error is the exact distance of C1/C2 from the middle of the band, and the stages are chosen
+so that the largest error is as small as it can be. The other good parts are left over.
+
+With `from_batch`, a batch carries an earlier one's leftovers and its parts that were out of
+tolerance, and judges them by its own design. A file is then optional, and adds parts.
+
+    curl -s 127.0.0.1:8080/batches -H "Authorization: Bearer $TOKEN" -F from_batch=$ID \
+      -F stages_wanted=1 -F c1_nominal=11nF -F tolerance=10 -F ratio_min=1.05 -F ratio_max=1.1
+
+A carried part keeps its number, value and line, and is marked `carried`. Batches that are linked
+this way form a chain, and a line whose number is in an earlier stage of the chain is set aside as
+`already_used`. While a batch is drawn on, deleting it or drawing on it again gets 409, with the id
+of the batch that draws on it.
 
 ## Routes
 
@@ -43,22 +62,24 @@ The sheet:
 | `GET /batches` | Lists your batches, newest first. Takes `limit` (up to 100), and `from`, which is the last page's `next` |
 | `GET /batches/:id` | Returns a batch |
 | `GET /batches/:id/sheet.csv` | Downloads its sheet |
-| `DELETE /batches/:id` | Deletes it |
+| `DELETE /batches/:id` | Deletes it, unless another batch draws on it |
 | `POST /join`, `POST /login` | Take a `name` and a `password`, and return a `token` |
 | `POST /logout`, `DELETE /me` | End the session, or delete the account and its batches |
 | `GET /healthz` | Says that the server is up |
 
 | Form field | Value |
 |-|-|
-| `measurements` | The file: a part's number and its value on each line, with an optional header `part,value` |
+| `measurements` | The file: a part's number and its value on each line, with an optional header `part,value`. Optional with `from_batch` |
 | `c1_nominal` | C1's nominal value |
 | `c2_nominal` | C2's, if it differs |
 | `tolerance` | How far a part may be from nominal, in percent, with up to 2 decimal places |
 | `ratio_min`, `ratio_max` | The band for C1/C2, with up to 6 decimal places. Both ends are inside it, and it needn't include 1 |
+| `stages_wanted` | Optional: how many stages to build, from 1 to 2,500 |
+| `from_batch` | Optional: the id of the batch to draw on |
 | `name`, `target_q` | Optional labels, which don't affect the pairing. `target_q` is a number with up to 6 decimal places |
 
-A value is in picofarads, unless it ends in `nF`, `uF` or `µF`. An upload may have 5,000 parts and
-1 MiB, and a builder may keep 500 batches.
+A value is in picofarads, unless it ends in `nF`, `uF` or `µF`. An upload may have 1 MiB, a batch
+may have 5,000 parts counting those that it carries, and a builder may keep 500 batches.
 
 ## What's proved, checked and tested
 
@@ -69,40 +90,58 @@ A value is in picofarads, unless it ends in `nF`, `uF` or `µF`. An upload may h
   one only if the line does. A line whose quotes break the CSV library's definition has no value,
   but keeps its number unless the broken quote is in the number's own cell.
 
-**Proved of every batch that any route saves,** for the design and readings that it's made from:
+**Proved of drawing on a batch:**
+- What's carried is just that batch's leftovers and its parts that were out of tolerance, with the
+  same numbers, values and lines.
+- A part counts as already used just when its number is in a stage of that batch, or of any earlier
+  one in its chain.
+
+**Proved of every batch that any route saves,** for the design, the carried and uploaded readings
+and the used numbers that it's made from:
+- No part that's already used is in a stage or left over.
 - Each reading is listed once: in a stage, as a leftover, or as set aside.
 - A reading is set aside only for a reason that's true of it, and a leftover is within tolerance.
   Neither is also in a stage.
-- The tests of tolerance and of the band are exact, with no rounding.
+- The tests of tolerance and of the band, and comparisons of errors, are exact, with no rounding.
 - The batch has passed the checks below, so a route can't save bins beside a design they don't suit.
 
 **Checked on every upload.** The search for pairs isn't proved, but the checks of its answer are. If
 one failed, the upload would get a 500 and nothing would be saved.
-- No part is used twice, and every stage has two of the file's parts, within tolerance and the band.
-- No other assignment has more stages. The search has to supply evidence of that.
+- No part is used twice, and every stage has two of the batch's parts, within tolerance and the band.
+- There are as many stages as were wanted, or else no other assignment has more.
+- With `stages_wanted`, there are no more than that, and no assignment with as many has a smaller
+  largest error. The search has to supply evidence of this and of the last rule.
 
 A batch doesn't keep its file. When the server starts, it checks what it can of each one again: its
 stages are within tolerance and the band, and no part in one is listed anywhere else. If a batch
 failed that, the server would refuse to start.
 
 **Proved of what's shown:** the sheet's CSV text and the record that becomes the JSON have just the
-batch's stages, numbered from 1 with each part in its position, then its leftovers and what's set
-aside. On the sheet, a `'` may be added to a cell so that a spreadsheet won't run or convert it.
+batch's stages, numbered from 1 with each part in its position and the rightly rounded ratio, then
+its leftovers and what's set aside. Just the carried parts are marked. On the sheet, a `'` may be
+added to a cell so that a spreadsheet won't run or convert it.
 
 **Proved of who may do what,** trusting sign-in and the store:
 - No route edits a saved batch, and only its owner adds or removes it.
-- A stored batch is opened only for its owner. Looking one up, as its JSON and its sheet do, gives
-  the same answer or refusal whatever batches others have. That says nothing of timing.
+- A stored batch is opened only for its owner, apart from the store's index, which reads its
+  `from_batch`. Looking one up, as its JSON and its sheet do, gives the same answer or refusal
+  whatever batches others have. That says nothing of timing.
 
-**Checked on every change to the data:** the quota holds.
+**Checked on every change to the data:**
+- The quota holds.
+- A new batch's stages have no part number that's in an earlier stage of its chain.
+- Only one batch draws on a batch, which has to exist, and can't be removed without that one.
 
 **Only tested:**
 - That the search always passes its checks, against trying every way and another implementation.
-- That a valid upload is accepted, splitting the form into fields, reading the design from them,
-  keeping the name and the target Q, and the excerpt of a line's text.
-- That the routes pass the caller's own upload and batch to the proved code, and that the record is
-  written as JSON. Drawn bags go through the whole server, and are checked as a builder would.
-- The order of the stages and of the other lists, which reason is given if several apply, and the
-  counts in the list of batches.
-- That listing, uploading and deleting give away nothing about others' batches.
+- That a valid upload is accepted, splitting the form into fields, reading the design,
+  `stages_wanted` and `from_batch` from them, keeping the name and the target Q, and the excerpt of a
+  line's text.
+- That the routes pass the caller's own upload, batch and chain to the proved code, and that the
+  record is written as JSON. Drawn bags and chains go through the whole server, and are checked as a
+  builder would.
+- The order of the stages and of the other lists, which part is C1 if both orders fit, which reason
+  is given if several apply, and the entries in the list of batches.
+- The id in a 409, and that the checks on chains hold for requests at once and after a crash.
+- That listing, uploading, drawing on and deleting give away nothing about others' batches.
 - That a batch is only removed when its owner asks, and survives crashes and disk faults.
