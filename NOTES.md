@@ -6,7 +6,8 @@ None.
 ## Rules that must always hold
 1. No part number is twice in a stage, or in two stages anywhere in a chain of batches, even after
    simultaneous requests or a crash.
-2. Every stage's C1/C2 is inside my band, exactly, with no rounding.
+2. Every stage's C1/C2 is inside my band, exactly, with no rounding. That goes for the middle and
+   the ends of a band that I give as a percentage too.
 3. No other way of pairing my parts would build more stages. If I give `stages_wanted`, none gets
    nearer that number, and none with as many stages has a smaller largest error.
 4. A part that's out of tolerance, or whose line can't be read, never goes into a stage.
@@ -19,10 +20,17 @@ None.
    however often it's carried.
 9. The sheet and the JSON put each part in the stage and the position that it was assigned to.
 10. Only one batch at a time draws on a batch, which stays for as long as it's drawn on.
+11. A batch has one band, from `ratio_tolerance` or from the two ends, and its JSON shows the one
+    that I gave.
 
 ## Other rules
 - A design is C1's and C2's nominal values, a tolerance and a band. A part may take either position
   whose tolerance it meets, and is out of tolerance only if it meets neither.
+- With `ratio_tolerance`, the band's middle is C1's nominal value divided by C2's, and it reaches
+  that percentage of the middle each way. The field is written as `tolerance` is, so `1%` is 1.
+- A 400 names `ratio_tolerance` if it comes with `ratio_min` or `ratio_max`, whatever they hold, or
+  if an exact end of its band is below 0.000001 or above 1,000,000. With none of the three, it names
+  `ratio_min`.
 - Without `stages_wanted`, any assignment with the most stages may be chosen, however far it is from
   the band's middle. If both orders of a stage fit, the smaller part is C1.
 - With it, the order with less error is used, and on a tie the smaller part is C1. Only the largest
