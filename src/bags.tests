@@ -25,8 +25,10 @@ pub fn draw(seed: u64) -> Bag {
     c1_nominal: Capacitance(Picofarads.units(c1_tenths)),
     c2_nominal: Capacitance(Picofarads.units(c2_tenths)),
     tolerance: Hundredths.units(500 + rng.below(500)),
-    ratio_min: Millionths.units(lowest),
-    ratio_max: Millionths.units(lowest + c1_percent * rng.below(400)),
+    band: :between(
+      Millionths.units(lowest),
+      Millionths.units(lowest + c1_percent * rng.below(400)),
+    ),
   }
 
   var lines = List<Line>()

@@ -5,8 +5,7 @@ const matched = Design {
   c1_nominal: 1000,
   c2_nominal: 1000,
   tolerance: 5,
-  ratio_min: 0.99,
-  ratio_max: 1.01,
+  band: :between(0.99, 1.01),
 }
 
 // The part numbers in the stages and among the leftovers, and the lines that are set aside.
@@ -26,7 +25,7 @@ test "two parts that match each other are still set aside if they're out of tole
 }
 
 test "a mixed bag builds a design with two nominal values" {
-  unequal = Design { ..matched, c1_nominal: 2200, ratio_min: 2.19, ratio_max: 2.21 }
+  unequal = Design { ..matched, c1_nominal: 2200, band: :between(2.19, 2.21) }
   expect binned(unequal, "1,1nF\n2,2.2nF\n3,1.04nF\n4,2.15nF\n5,1.5nF") == "[(2, 1)] [3, 4] [5]"
 }
 
@@ -57,7 +56,7 @@ test "bins that would spoil a filter don't suit their design" {
   (stage, spare, aside) = (bins.stages[0], bins.leftovers[0], bins.set_aside[0])
   expect bins.suits(matched)
 
-  expect not bins.suits(Design { ..matched, ratio_min: 1 })
+  expect not bins.suits(Design { ..matched, band: :between(1, 1.01) })
   expect not bins.suits(Design { ..matched, tolerance: 0.4 })
   spoiled = each(
     Bins { ..bins, stages: [stage, stage] },

@@ -2,13 +2,7 @@ import ./binning
 import ./design { Design }
 import ./measurements
 
-const matched = Design {
-  c1_nominal: 100,
-  c2_nominal: 100,
-  tolerance: 5,
-  ratio_min: 1,
-  ratio_max: 1,
-}
+const matched = Design { c1_nominal: 100, c2_nominal: 100, tolerance: 5, band: :between(1, 1) }
 
 test "leftovers and parts out of tolerance are carried by number, and nothing else is" {
   file = "30,104\n1,100\n2,100\n20,0.2nF\n5,OL\n?,200\n6,200\n6,200\n7,200\n9,96"

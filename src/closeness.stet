@@ -5,8 +5,10 @@ import ./screening { Part }
 
 // The error is this divided by 2,000,000 times C2, in tenths of a picofarad.
 spec fn scaled_error(design: Design, stage: Stage) -> Int {
-  twice_the_middle = design.ratio_min.units + design.ratio_max.units
-  (2_000_000 * stage.c1.value.units - twice_the_middle * stage.c2.value.units).abs()
+  (c1, c2) = (stage.c1.value.units, stage.c2.value.units)
+  match design.band {
+    :between(low, high) => (2_000_000 * c1 - (low.units + high.units) * c2).abs()
+  }
 }
 
 pub spec fn has_less_error(design: Design, stage: Stage, other: Stage) -> Bool {
@@ -35,8 +37,8 @@ pub fn is_closer(design: Design, stage: Stage, other: Stage) -> Bool {
 pub fn is_below_middle(design: Design, stage: Stage) -> Bool { offset(design, stage) < 0 }
 
 fn offset(design: Design, stage: Stage) -> i128 {
-  twice_the_middle = design.ratio_min.units + design.ratio_max.units
-  i128(stage.c1.value.units) * 2_000_000 - i128(twice_the_middle) * stage.c2.value.units
+  (low, high, scale) = design.ends()
+  i128(2 * scale) * stage.c1.value.units - i128(low + high) * stage.c2.value.units
 }
 
 // Puts two parts in the order with less error, of those that fit.

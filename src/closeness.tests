@@ -1,7 +1,7 @@
 import ./units { Capacitance, Ratio }
 
-fn band(ratio_min: Ratio, ratio_max: Ratio) -> Design {
-  Design { c1_nominal: 1000, c2_nominal: 1000, tolerance: 99, ratio_min, ratio_max }
+fn band(low: Ratio, high: Ratio) -> Design {
+  Design { c1_nominal: 1000, c2_nominal: 1000, tolerance: 99, band: :between(low, high) }
 }
 
 fn part_of(value: Capacitance) -> Part { Part { line: 1, number: 1, value } }

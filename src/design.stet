@@ -1,14 +1,41 @@
 // A stage's design, and the exact tests of which capacitors it can use.
+import server/store
 import ./units { Capacitance, Percent, Ratio }
 
 // The band is for C1/C2, and includes both of its ends. It needn't include 1.
-pub data Design {
+pub type Band = between(low: Ratio, high: Ratio)
+
+pub data Design { c1_nominal: Capacitance, c2_nominal: Capacitance, tolerance: Percent, band: Band }
+  where c1_nominal > 0 and c2_nominal > 0 and band.is_valid()
+
+pub fn Band.is_valid(self) -> Bool {
+  match self {
+    :between(low, high) => low <= high
+  }
+}
+
+pub Design is store.Row {
+  version = 2
+  fn upgrade(take old: DesignV1) -> Design {
+    Design {
+      c1_nominal: old.c1_nominal,
+      c2_nominal: old.c2_nominal,
+      tolerance: old.tolerance,
+      band: :between(old.ratio_min, old.ratio_max),
+    }
+  }
+}
+
+// A design as earlier releases saved it.
+data DesignV1 {
   c1_nominal: Capacitance,
   c2_nominal: Capacitance,
   tolerance: Percent,
   ratio_min: Ratio,
   ratio_max: Ratio,
 } where c1_nominal > 0 and c2_nominal > 0 and ratio_min <= ratio_max
+
+pub DesignV1 is store.Row
 
 // The rules, as claims state them. Their arithmetic is exact. A Percent's units are hundredths, and
 // a Ratio's are millionths.
@@ -23,11 +50,16 @@ pub spec fn is_usable(design: Design, value: Capacitance) -> Bool {
     or meets_tolerance(value, design.c2_nominal, design.tolerance)
 }
 
+spec fn is_in_band(design: Design, c1: Capacitance, c2: Capacitance) -> Bool {
+  match design.band {
+    :between(low, high) => low.units * c2.units <= c1.units * 1_000_000 <= high.units * c2.units
+  }
+}
+
 pub spec fn is_good_stage(design: Design, c1: Capacitance, c2: Capacitance) -> Bool {
   meets_tolerance(c1, design.c1_nominal, design.tolerance)
     and meets_tolerance(c2, design.c2_nominal, design.tolerance)
-    and design.ratio_min.units * c2.units <= c1.units * 1_000_000
-    and c1.units * 1_000_000 <= design.ratio_max.units * c2.units
+    and is_in_band(design, c1, c2)
 }
 
 fn Design.is_near(self, value: Capacitance, nominal: Capacitance) -> Bool {
@@ -50,8 +82,15 @@ pub fn Design.can_use(self, value: Capacitance) -> Bool {
 pub fn Design.fits(self, c1: Capacitance, c2: Capacitance) -> Bool {
   claim result == is_good_stage(self, c1, c2)
 
-  scaled_c1 = i128(c1.units) * 1_000_000
+  (low, high, scale) = @ends()
   @is_near(c1, @c1_nominal)
     and @is_near(c2, @c2_nominal)
-    and i128(@ratio_min.units) * c2.units <= scaled_c1 <= i128(@ratio_max.units) * c2.units
+    and i128(low) * c2.units <= i128(scale) * c1.units <= i128(high) * c2.units
+}
+
+// The band's lower and upper ends, exactly, as two numerators and their denominator.
+pub fn Design.ends(self) -> (Int, Int, Int) {
+  match @band {
+    :between(low, high) => (low.units, high.units, 1_000_000)
+  }
 }

@@ -1,9 +1,10 @@
+import bytes
+
 const matched = Design {
   c1_nominal: 1000,
   c2_nominal: 1000,
   tolerance: 5,
-  ratio_min: 0.99,
-  ratio_max: 1.01,
+  band: :between(0.99, 1.01),
 }
 
 test "both ends of the tolerance are inside it, and the next tenth isn't" {
@@ -22,7 +23,7 @@ test "a ratio that would round into the band is outside it" {
 }
 
 test "each position has its own nominal value" {
-  unequal = Design { ..matched, c1_nominal: 2200, ratio_min: 0.1, ratio_max: 10 }
+  unequal = Design { ..matched, c1_nominal: 2200, band: :between(0.1, 10) }
   expect unequal.fits(2200, 1000)
   expect not unequal.fits(1000, 2200) and not unequal.fits(1000, 1000)
   expect unequal.can_use(2200) and unequal.can_use(1000) and not unequal.can_use(1500)
@@ -34,9 +35,17 @@ test "the largest values don't overflow" {
     c1_nominal: farad,
     c2_nominal: farad,
     tolerance: 99.99,
-    ratio_min: 0.000001,
-    ratio_max: 1_000_000,
+    band: :between(0.000001, 1_000_000),
   }
 
   expect widest.fits(farad, farad) and not widest.fits(farad, 0)
+}
+
+test "a design that an earlier release saved is read with the same band" (saved: DesignV1) {
+  var row = List<u8>()
+  bytes.write_row(saved, edit row)
+  design = try bytes.read_row<Design>(row)
+  expect design.c1_nominal == saved.c1_nominal and design.c2_nominal == saved.c2_nominal
+  expect design.tolerance == saved.tolerance
+  expect design.band == :between(saved.ratio_min, saved.ratio_max)
 }

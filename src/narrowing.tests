@@ -57,8 +57,7 @@ fn Small.proposed(self, wanted: Size) -> List<(Int, Int)> {
     c1_nominal: Picofarads.units(@c1_nominal),
     c2_nominal: 10,
     tolerance: Hundredths(@tolerance),
-    ratio_min: Millionths.units(@low * 10_000),
-    ratio_max: Millionths.units(@high * 10_000),
+    band: :between(Millionths.units(@low * 10_000), Millionths.units(@high * 10_000)),
   }
 
   parts = List.filled_by(@values.size, at => {

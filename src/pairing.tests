@@ -2,8 +2,8 @@ import random
 import ./units { Capacitance, Ratio }
 
 // Any value from 10 to 1990 pF is within this design's tolerance.
-fn band(ratio_min: Ratio, ratio_max: Ratio) -> Design {
-  Design { c1_nominal: 1000, c2_nominal: 1000, tolerance: 99, ratio_min, ratio_max }
+fn band(low: Ratio, high: Ratio) -> Design {
+  Design { c1_nominal: 1000, c2_nominal: 1000, tolerance: 99, band: :between(low, high) }
 }
 
 fn bag(values: [Capacitance]) -> List<Part> {
@@ -63,8 +63,7 @@ test "as many stages are built as by trying every way" (seed: u64) {
       c1_nominal: units.Picofarads.units(c1_nominal),
       c2_nominal: 10,
       tolerance: units.Hundredths(tolerance),
-      ratio_min: units.Millionths.units(low * 10_000),
-      ratio_max: units.Millionths.units(high * 10_000),
+      band: :between(units.Millionths.units(low * 10_000), units.Millionths.units(high * 10_000)),
     }
 
     expect paired(design, values.map(tenths => Capacitance(units.Picofarads.units(tenths)))).size

@@ -4,8 +4,7 @@ const matched = Design {
   c1_nominal: 1000,
   c2_nominal: 1000,
   tolerance: 5,
-  ratio_min: 0.99,
-  ratio_max: 1.01,
+  band: :between(0.99, 1.01),
 }
 
 // The numbers of the usable parts, and the line and reason of each reading that's set aside.

@@ -7,8 +7,7 @@ const matched = Design {
   c1_nominal: 100,
   c2_nominal: 100,
   tolerance: 5,
-  ratio_min: 0.99,
-  ratio_max: 1.01,
+  band: :between(0.99, 1.01),
 }
 
 // The sheet's rows, after its header.

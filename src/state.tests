@@ -23,7 +23,7 @@ fn batch_of(
   from_batch: Text? = none,
   file: Str = "",
 ) -> Private<Batch> {
-  design = Design { c1_nominal: 100, c2_nominal: 100, tolerance: 5, ratio_min: 1, ratio_max: 1 }
+  design = Design { c1_nominal: 100, c2_nominal: 100, tolerance: 5, band: :between(1, 1) }
   upload = Upload {
     name,
     target_q: none,

@@ -96,7 +96,7 @@ fn read_design(fields: multipart.Fields) -> Design {
   )
   (ratio_min, ratio_max) = (ratio(fields, "ratio_min"), ratio(fields, "ratio_max"))
   if ratio_max < ratio_min { fail invalid("ratio_max", "can't be less than ratio_min") }
-  Design { c1_nominal, c2_nominal, tolerance, ratio_min, ratio_max }
+  Design { c1_nominal, c2_nominal, tolerance, band: :between(ratio_min, ratio_max) }
 }
 
 fn read_stages_wanted(fields: multipart.Fields) -> StageCount? {

@@ -25,13 +25,7 @@ fn refusal(changes: [(Text, Text)], files: [(Text, Text)] = [("measurements", "1
 }
 
 test "C2 has C1's nominal value, unless it's given" {
-  matched = Design {
-    c1_nominal: 1000,
-    c2_nominal: 1000,
-    tolerance: 5,
-    ratio_min: 0.99,
-    ratio_max: 1.01,
-  }
+  matched = Design { c1_nominal: 1000, c2_nominal: 1000, tolerance: 5, band: :between(0.99, 1.01) }
 
   expect upload_with([]).design == matched
   expect upload_with([("c2_nominal", "")]).design == matched
@@ -39,12 +33,13 @@ test "C2 has C1's nominal value, unless it's given" {
 }
 
 test "any design is read from the form as it was written" (design: Design) {
+  :between(low, high) = design.band
   upload = upload_with([
     ("c1_nominal", "{design.c1_nominal}"),
     ("c2_nominal", "{design.c2_nominal}"),
     ("tolerance", "{design.tolerance}".without_trailing_zeros()),
-    ("ratio_min", "{design.ratio_min}".without_trailing_zeros()),
-    ("ratio_max", "{design.ratio_max}"),
+    ("ratio_min", "{low}".without_trailing_zeros()),
+    ("ratio_max", "{high}"),
   ])
   expect upload.design == design
 }

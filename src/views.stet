@@ -1,6 +1,7 @@
 // A batch as JSON. These have their own types, so that a field added to a stored row isn't sent to
 // clients by accident.
 import json { Json }
+import ./design { Band }
 import ./pairing { is_ratio_of }
 import ./screening { Part, Reason, SetAside }
 import ./state { Batch }
@@ -93,6 +94,12 @@ spec fn shows_aside(view: SetAsideView, aside: SetAside) -> Bool {
     and shows_carried(view.carried, aside.reading.carried)
 }
 
+spec fn shows_band(view: DesignView, band: Band) -> Bool {
+  match band {
+    :between(low, high) => view.ratio_min == low and view.ratio_max == high
+  }
+}
+
 pub fn whole(id: Str, batch: Batch) -> BatchView {
   claim result.stages.size == batch.bins.stages.size and every at, stage in batch.bins.stages {
     result.stages[at].stage == at + 1
@@ -108,11 +115,11 @@ pub fn whole(id: Str, batch: Batch) -> BatchView {
   claim result.design.c1_nominal_pf == batch.design.c1_nominal
     and result.design.c2_nominal_pf == batch.design.c2_nominal
     and result.design.tolerance_percent == batch.design.tolerance
-    and result.design.ratio_min == batch.design.ratio_min
-    and result.design.ratio_max == batch.design.ratio_max
+    and shows_band(result.design, batch.design.band)
   claim result.stages_wanted == batch.stages_wanted and result.from_batch == batch.from_batch
 
   (design, bins) = (batch.design, batch.bins)
+  :between(ratio_min, ratio_max) = design.band
   BatchView {
     id,
     name: batch.name,
@@ -122,8 +129,8 @@ pub fn whole(id: Str, batch: Batch) -> BatchView {
       c1_nominal_pf: design.c1_nominal,
       c2_nominal_pf: design.c2_nominal,
       tolerance_percent: design.tolerance,
-      ratio_min: design.ratio_min,
-      ratio_max: design.ratio_max,
+      ratio_min,
+      ratio_max,
     },
     stages_wanted: batch.stages_wanted,
     from_batch: batch.from_batch,
