@@ -26,12 +26,29 @@ pub spec fn all_beat(design: Design, stages: [Stage], rival: Stage) -> Bool {
   every stage in stages { has_less_error(design, stage, rival) }
 }
 
-// Both stages have to be inside the band, or the products may overflow.
 pub fn is_closer(design: Design, stage: Stage, other: Stage) -> Bool {
   claim result == has_less_error(design, stage, other)
 
-  offset(design, stage).abs() * other.c2.value.units
-    < offset(design, other).abs() * stage.c2.value.units
+  is_product_less(
+    offset(design, stage).abs(),
+    other.c2.value.units,
+    offset(design, other).abs(),
+    stage.c2.value.units,
+  )
+}
+
+const radix = 1 << 52
+type TwoDigits = i128 where 0 <= it < 1 << 104
+type Digit = Int where 0 <= it < radix
+
+// These products may not fit in an i128, so it works a digit at a time, as in long multiplication.
+// big.Integer would allocate, and a large bag takes tens of millions of comparisons.
+fn is_product_less(a: TwoDigits, b: Digit, c: TwoDigits, d: Digit) -> Bool {
+  claim result == (a * b < c * d)
+
+  high = a / radix * b - c / radix * d
+  low = a % radix * b - c % radix * d
+  high + low.floor_div(radix) < 0
 }
 
 pub fn is_below_middle(design: Design, stage: Stage) -> Bool { offset(design, stage) < 0 }

@@ -1,3 +1,4 @@
+import big
 import ./units { Capacitance, Ratio }
 
 fn band(low: Ratio, high: Ratio) -> Design {
@@ -28,6 +29,26 @@ test "errors that a float would round to the same are told apart" {
 test "the largest values in the widest band don't overflow" {
   farad: Capacitance = 1_000_000_000_000
   expect is_closer(band(0.000001, 1_000_000), stage_of(farad, farad), stage_of(1_000_000, farad))
+}
+
+fn product(a: i128, b: Int) -> big.Integer { big.Integer.from_i128(a).mul_int(b) }
+
+test "products are compared as big integers would be" (
+  a: TwoDigits,
+  b: Digit,
+  c: TwoDigits,
+  d: Digit,
+) {
+  expect is_product_less(a, b, c, d) == (product(a, b).compare(product(c, d)) < 0)
+}
+
+test "products of over 128 bits that differ by 1 are told apart" {
+  // (n² - n + 1)(n + 1) is n³ + 1.
+  n = radix - 2
+  square = i128(n) * n
+  expect is_product_less(square, n, square - n + 1, n + 1)
+  expect not is_product_less(square - n + 1, n + 1, square, n)
+  expect not is_product_less(square, n + 1, square + n, n)
 }
 
 fn c1_of(design: Design, smaller: Capacitance, larger: Capacitance) -> Capacitance {
