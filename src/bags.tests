@@ -14,7 +14,8 @@ pub data Bag { design: Design, lines: List<Line> }
 
 pub fn Bag.file(self) -> Text { @lines.map(line => line.text).join("\n") }
 
-// Most designs have a band that leaves out 1, so that swapping C1 and C2 would spoil a stage.
+// Most designs have a band that leaves out 1, so that swapping C1 and C2 would spoil a stage. A
+// third give it as a percentage.
 pub fn draw(seed: u64) -> Bag {
   var rng = random.new(seed)
   c2_tenths = 1000 * Int(10).pow(rng.below(5))
@@ -45,7 +46,8 @@ pub fn draw(seed: u64) -> Bag {
     })
   }
 
-  Bag { design, lines }
+  if rng.below(3) > 0 { return Bag { design, lines } }
+  Bag { design: Design { ..design, band: :within(Hundredths.units(rng.below(300))) }, lines }
 }
 
 fn spelled(tenths: Int, unit: Int) -> Text {

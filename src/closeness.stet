@@ -3,11 +3,13 @@ import ./design { Design }
 import ./pairing { Stage }
 import ./screening { Part }
 
-// The error is this divided by 2,000,000 times C2, in tenths of a picofarad.
+// The error is this divided by C2, and by 2,000,000 or by C2's nominal value. Values are in tenths
+// of a picofarad.
 spec fn scaled_error(design: Design, stage: Stage) -> Int {
   (c1, c2) = (stage.c1.value.units, stage.c2.value.units)
   match design.band {
     :between(low, high) => (2_000_000 * c1 - (low.units + high.units) * c2).abs()
+    :within(_) => (design.c2_nominal.units * c1 - design.c1_nominal.units * c2).abs()
   }
 }
 
@@ -54,7 +56,7 @@ fn is_product_less(a: TwoDigits, b: Digit, c: TwoDigits, d: Digit) -> Bool {
 pub fn is_below_middle(design: Design, stage: Stage) -> Bool { offset(design, stage) < 0 }
 
 fn offset(design: Design, stage: Stage) -> i128 {
-  (low, high, scale) = design.ends()
+  (low, high, scale) = design.band.ends(design.c1_nominal, design.c2_nominal)
   i128(2 * scale) * stage.c1.value.units - i128(low + high) * stage.c2.value.units
 }
 

@@ -31,6 +31,23 @@ test "the largest values in the widest band don't overflow" {
   expect is_closer(band(0.000001, 1_000_000), stage_of(farad, farad), stage_of(1_000_000, farad))
 }
 
+test "with a percentage, an error is measured from the exact ratio of the nominal values" {
+  // The middle is a third, and 0.333333 is further from it than 0.3333336.
+  design = Design { c1_nominal: 1_000_000, c2_nominal: 3_000_000, tolerance: 5, band: :within(1) }
+  (nearer, further) = (stage_of(1_000_000.8, 3_000_000), stage_of(999_999, 3_000_000))
+  expect is_closer(design, nearer, further) and not is_closer(design, further, nearer)
+
+  tied = stage_of(1_000_001, 3_000_000)
+  expect not is_closer(design, tied, further) and not is_closer(design, further, tied)
+}
+
+test "the largest values with the widest percentage don't overflow" {
+  (farad, half) = (Capacitance(1_000_000_000_000), Capacitance(500_100_000_000))
+  design = Design { c1_nominal: farad, c2_nominal: farad, tolerance: 99.99, band: :within(99.99) }
+  expect is_closer(design, stage_of(half, farad), stage_of(farad, half))
+  expect not is_closer(design, stage_of(farad, half), stage_of(half, farad))
+}
+
 fn product(a: i128, b: Int) -> big.Integer { big.Integer.from_i128(a).mul_int(b) }
 
 test "products are compared as big integers would be" (

@@ -2,17 +2,12 @@
 import server/store
 import ./units { Capacitance, Percent, Ratio }
 
-// The band is for C1/C2, and includes both of its ends. It needn't include 1.
-pub type Band = between(low: Ratio, high: Ratio)
+// The band is for C1/C2, and includes both of its ends. It needn't include 1. It's kept as it was
+// given: as its two ends, or as a percentage either side of C1's nominal value over C2's.
+pub type Band = between(low: Ratio, high: Ratio) | within(Percent)
 
 pub data Design { c1_nominal: Capacitance, c2_nominal: Capacitance, tolerance: Percent, band: Band }
-  where c1_nominal > 0 and c2_nominal > 0 and band.is_valid()
-
-pub fn Band.is_valid(self) -> Bool {
-  match self {
-    :between(low, high) => low <= high
-  }
-}
+  where c1_nominal > 0 and c2_nominal > 0 and band.is_valid(c1_nominal, c2_nominal)
 
 pub Design is store.Row {
   version = 2
@@ -53,6 +48,11 @@ pub spec fn is_usable(design: Design, value: Capacitance) -> Bool {
 spec fn is_in_band(design: Design, c1: Capacitance, c2: Capacitance) -> Bool {
   match design.band {
     :between(low, high) => low.units * c2.units <= c1.units * 1_000_000 <= high.units * c2.units
+    :within(percent) => {
+      // |C1/C2 - middle| <= middle * percent, with both sides times C2 and C2's nominal value.
+      middle = design.c1_nominal.units * c2.units
+      (c1.units * design.c2_nominal.units - middle).abs() * 10_000 <= middle * percent.units
+    }
   }
 }
 
@@ -82,15 +82,35 @@ pub fn Design.can_use(self, value: Capacitance) -> Bool {
 pub fn Design.fits(self, c1: Capacitance, c2: Capacitance) -> Bool {
   claim result == is_good_stage(self, c1, c2)
 
-  (low, high, scale) = @ends()
+  // However small the percentage, two parts that are just what the schematic says make a stage.
+  claim if @band is :within(_) and c1 == @c1_nominal and c2 == @c2_nominal { result }
+
+  // No band lets in a ratio that's below 0.000001 or above 1,000,000.
+  claim if result {
+    c2.units <= c1.units * 1_000_000 and c1.units <= c2.units * 1_000_000
+  }
+
+  (low, high, scale) = @band.ends(@c1_nominal, @c2_nominal)
   @is_near(c1, @c1_nominal)
     and @is_near(c2, @c2_nominal)
     and i128(low) * c2.units <= i128(scale) * c1.units <= i128(high) * c2.units
 }
 
-// The band's lower and upper ends, exactly, as two numerators and their denominator.
-pub fn Design.ends(self) -> (Int, Int, Int) {
-  match @band {
+// The band's lower and upper ends, as two numerators and their denominator. A percentage's ends
+// may not be whole millionths, so they can't be Ratios.
+pub fn Band.ends(self, c1_nominal: Capacitance, c2_nominal: Capacitance) -> (Int, Int, Int) {
+  match self {
     :between(low, high) => (low.units, high.units, 1_000_000)
+    :within(percent) => (
+      c1_nominal.units * (10_000 - percent.units),
+      c1_nominal.units * (10_000 + percent.units),
+      c2_nominal.units * 10_000,
+    )
   }
+}
+
+// Whether the ends are in order, and from 0.000001 to 1,000,000.
+pub fn Band.is_valid(self, c1_nominal: Capacitance, c2_nominal: Capacitance) -> Bool {
+  (low, high, scale) = @ends(c1_nominal, c2_nominal)
+  scale <= i128(low) * 1_000_000 and low <= high <= i128(scale) * 1_000_000
 }

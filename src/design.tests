@@ -39,6 +39,30 @@ test "the largest values don't overflow" {
   }
 
   expect widest.fits(farad, farad) and not widest.fits(farad, 0)
+  expect Design { ..widest, band: :within(99.99) }.fits(farad, 600_000_000_000)
+}
+
+test "a percentage reaches that far from the nominal values' ratio, and includes both ends" {
+  design = Design { ..matched, c1_nominal: 22_000, c2_nominal: 10_000, band: :within(1) }
+  expect design.fits(21_780, 10_000) and design.fits(22_220, 10_000)
+  expect not design.fits(21_779.9, 10_000) and not design.fits(22_220.1, 10_000)
+}
+
+test "a percentage's ends aren't rounded to millionths, inwards or outwards" {
+  // The ends are 0.32666... and 0.34, and a tenth moves the ratio by far less than a millionth.
+  design = Design { ..matched, c1_nominal: 10_000_000, c2_nominal: 30_000_000, band: :within(2) }
+  expect design.fits(9_800_000, 30_000_000) and not design.fits(9_799_999.9, 30_000_000)
+
+  exact = Design { ..design, band: :within(0) }
+  expect exact.fits(10_100_000, 30_300_000)
+  expect not exact.fits(each(10_099_999.9, 10_100_000.1), 30_300_000)
+}
+
+test "a percentage's ends may be 0.000001 and 1,000,000, and no further out" {
+  expect Band.within(0).is_valid(1_000_000, 1) and not Band.within(0).is_valid(1_000_000.1, 1)
+  expect Band.within(0).is_valid(1, 1_000_000) and not Band.within(0).is_valid(1, 1_000_000.1)
+  expect Band.within(25).is_valid(800_000, 1) and not Band.within(25.01).is_valid(800_000, 1)
+  expect Band.within(50).is_valid(1, 500_000) and not Band.within(50.01).is_valid(1, 500_000)
 }
 
 test "a design that an earlier release saved is read with the same band" (saved: DesignV1) {

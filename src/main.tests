@@ -90,15 +90,19 @@ test "the sheet shows where each part goes" with scenarios {
 
 fn form_for(drawn: Bag) -> multipart.EncodedForm {
   design = drawn.design
-  :between(low, high) = design.band
-  multipart.encode([
-    :field("c1_nominal", "{design.c1_nominal}"),
-    :field("c2_nominal", "{design.c2_nominal}"),
-    :field("tolerance", "{design.tolerance}"),
-    :field("ratio_min", "{low}"),
-    :field("ratio_max", "{high}"),
-    :file("measurements", "bag.csv", "text/csv", drawn.file()),
-  ])
+  band: List<multipart.Part> = match design.band {
+    :between(low, high) => [:field("ratio_min", "{low}"), :field("ratio_max", "{high}")]
+    :within(percent) => [:field("ratio_tolerance", "{percent}")]
+  }
+
+  multipart.encode(
+    band + [
+      :field("c1_nominal", "{design.c1_nominal}"),
+      :field("c2_nominal", "{design.c2_nominal}"),
+      :field("tolerance", "{design.tolerance}"),
+      :file("measurements", "bag.csv", "text/csv", drawn.file()),
+    ]
+  )
 }
 
 // The value of the only part with this number, in tenths of a picofarad, as the builder measured
@@ -111,11 +115,16 @@ fn measured(drawn: Bag, number: Str) -> Int {
 // This uses none of the server's own arithmetic.
 fn makes_good_filter(drawn: Bag, c1: Int, c2: Int) -> Bool {
   design = drawn.design
-  :between(low, high) = design.band
   is_near = [(c1, design.c1_nominal.units), (c2, design.c2_nominal.units)].all(
     ((value, nominal)) => (value - nominal).abs() * 10_000 <= nominal * design.tolerance.units
   )
-  is_near and low.units * c2 <= c1 * 1_000_000 <= high.units * c2
+  is_near and match design.band {
+    :between(low, high) => low.units * c2 <= c1 * 1_000_000 <= high.units * c2
+    :within(percent) => {
+      (actual, ideal) = (i128(c1) * design.c2_nominal.units, i128(c2) * design.c1_nominal.units)
+      (actual - ideal).abs() * 10_000 <= ideal * percent.units
+    }
+  }
 }
 
 test "a builder who solders from the sheet gets good stages, the same as the JSON's" (seed: u64)

@@ -1,10 +1,10 @@
 // Reads the upload form: a design, and a file of measurements.
 import error
 import multipart
-import ./design { Design }
+import ./design { Band, Design }
 import ./measurements { Reading, are_readings_of, lines_in, max_lines }
 import ./pairing { StageCount }
-import ./units { Capacitance, Ratio }
+import ./units { Capacitance, Percent, Ratio }
 
 pub type BatchName = Text where it.char_count() <= 200
 
@@ -21,8 +21,7 @@ const file_field = "measurements"
 
 const text_fields: List<Text> = [
   "name", "target_q", "c1_nominal", "c2_nominal", "tolerance", "ratio_min", "ratio_max",
-  "stages_wanted",
-  "from_batch",
+  "ratio_tolerance", "stages_wanted", "from_batch",
 ]
 
 // Fails with a 400 that names the field at fault, or with 413 if the file has too many lines.
@@ -90,13 +89,27 @@ fn read_design(fields: multipart.Fields) -> Design {
     nominal(fields, "c2_nominal")
   }
 
-  tolerance = units.read_percent(required(fields, "tolerance")) else fail invalid(
-    "tolerance",
-    "must be a percentage from 0 to 99.99, with at most 2 decimal places",
-  )
-  (ratio_min, ratio_max) = (ratio(fields, "ratio_min"), ratio(fields, "ratio_max"))
-  if ratio_max < ratio_min { fail invalid("ratio_max", "can't be less than ratio_min") }
-  Design { c1_nominal, c2_nominal, tolerance, band: :between(ratio_min, ratio_max) }
+  tolerance = percent(fields, "tolerance")
+  Design { c1_nominal, c2_nominal, tolerance, band: read_band(fields, c1_nominal, c2_nominal) }
+}
+
+fn read_band(fields: multipart.Fields, c1_nominal: Capacitance, c2_nominal: Capacitance) -> Band {
+  if sent(fields, "ratio_tolerance") is none {
+    (low, high) = (ratio(fields, "ratio_min"), ratio(fields, "ratio_max"))
+    if high < low { fail invalid("ratio_max", "can't be less than ratio_min") }
+    return :between(low, high)
+  }
+
+  if sent(fields, "ratio_min") is not none or sent(fields, "ratio_max") is not none {
+    fail invalid("ratio_tolerance", "can't be sent with ratio_min or ratio_max")
+  }
+
+  band = Band.within(percent(fields, "ratio_tolerance"))
+  if not band.is_valid(c1_nominal, c2_nominal) {
+    fail invalid("ratio_tolerance", "must give a band whose ends are from 0.000001 to 1000000")
+  }
+
+  band
 }
 
 fn read_stages_wanted(fields: multipart.Fields) -> StageCount? {
@@ -125,6 +138,11 @@ fn nominal(fields: multipart.Fields, name: Str) -> Capacitance {
     name,
     "must be a capacitance such as 10nF, in whole tenths of a picofarad and above 0",
   )
+}
+
+fn percent(fields: multipart.Fields, name: Str) -> Percent {
+  units.read_percent(required(fields, name))
+    else fail invalid(name, "must be a percentage from 0 to 99.99, with at most 2 decimal places")
 }
 
 fn ratio(fields: multipart.Fields, name: Str) -> Ratio {

@@ -33,15 +33,49 @@ test "C2 has C1's nominal value, unless it's given" {
 }
 
 test "any design is read from the form as it was written" (design: Design) {
-  :between(low, high) = design.band
-  upload = upload_with([
-    ("c1_nominal", "{design.c1_nominal}"),
-    ("c2_nominal", "{design.c2_nominal}"),
-    ("tolerance", "{design.tolerance}".without_trailing_zeros()),
-    ("ratio_min", "{low}".without_trailing_zeros()),
-    ("ratio_max", "{high}"),
-  ])
+  band: List<(Text, Text)> = match design.band {
+    :between(low, high) => [
+      ("ratio_min", "{low}".without_trailing_zeros()),
+      ("ratio_max", "{high}"),
+    ]
+    :within(reach) => as_percentage("{reach}".without_trailing_zeros())
+  }
+
+  upload = upload_with(
+    band + [
+      ("c1_nominal", "{design.c1_nominal}"),
+      ("c2_nominal", "{design.c2_nominal}"),
+      ("tolerance", "{design.tolerance}".without_trailing_zeros()),
+    ]
+  )
   expect upload.design == design
+}
+
+// Puts this in place of the band's ends.
+fn as_percentage(text: Str) -> List<(Text, Text)> {
+  [("ratio_min", ""), ("ratio_max", " "), ("ratio_tolerance", text)]
+}
+
+test "ratio_tolerance is written as tolerance is, and a blank one is missing" {
+  expect upload_with(as_percentage(each("2.5", " 2.50 ", "2.5%"))).design.band == :within(2.5)
+  expect refusal(as_percentage(each("0", "99.99"))) == "accepted"
+  expect refusal(as_percentage(each("100", "-1", "0.125", "one", "%"))) == "400 ratio_tolerance"
+  expect refusal(as_percentage(" ")) == "400 ratio_min"
+  expect upload_with([("ratio_tolerance", " ")]).design == upload_with([]).design
+}
+
+test "ratio_tolerance is refused with either end, even a bad one" {
+  end: (Text, Text) = (each("ratio_min", "ratio_max"), each("1", "high"))
+  expect refusal(as_percentage("1") + [end]) == "400 ratio_tolerance"
+}
+
+test "ratio_tolerance is refused if an end of its band isn't from 0.000001 to 1,000,000" {
+  nominals: List<(Text, Text)> = each(
+    [("c1_nominal", "1uF"), ("c2_nominal", "1pF")],
+    [("c1_nominal", "1pF"), ("c2_nominal", "1uF")],
+  )
+  expect refusal(nominals + as_percentage("0")) == "accepted"
+  expect refusal(nominals + as_percentage("0.01")) == "400 ratio_tolerance"
 }
 
 test "the name and the target Q are optional" {

@@ -21,13 +21,15 @@ pub data BatchView {
 
 pub BatchView is Json
 
+// It has both ends of the band, or else the percentage.
 pub data DesignView {
   target_q: Ratio?,
   c1_nominal_pf: Capacitance,
   c2_nominal_pf: Capacitance,
   tolerance_percent: Percent,
-  ratio_min: Ratio,
-  ratio_max: Ratio,
+  ratio_min: Ratio?,
+  ratio_max: Ratio?,
+  ratio_tolerance_percent: Percent?,
 }
 
 pub data StageView { stage: Int, c1: PartView, c2: PartView, ratio: Millionths }
@@ -96,7 +98,12 @@ spec fn shows_aside(view: SetAsideView, aside: SetAside) -> Bool {
 
 spec fn shows_band(view: DesignView, band: Band) -> Bool {
   match band {
-    :between(low, high) => view.ratio_min == low and view.ratio_max == high
+    :between(low, high) => {
+      view.ratio_min == low and view.ratio_max == high and view.ratio_tolerance_percent is none
+    }
+    :within(percent) => {
+      view.ratio_tolerance_percent == percent and view.ratio_min is none and view.ratio_max is none
+    }
   }
 }
 
@@ -119,7 +126,6 @@ pub fn whole(id: Str, batch: Batch) -> BatchView {
   claim result.stages_wanted == batch.stages_wanted and result.from_batch == batch.from_batch
 
   (design, bins) = (batch.design, batch.bins)
-  :between(ratio_min, ratio_max) = design.band
   BatchView {
     id,
     name: batch.name,
@@ -129,8 +135,9 @@ pub fn whole(id: Str, batch: Batch) -> BatchView {
       c1_nominal_pf: design.c1_nominal,
       c2_nominal_pf: design.c2_nominal,
       tolerance_percent: design.tolerance,
-      ratio_min,
-      ratio_max,
+      ratio_min: if design.band is :between(low, _) { low } else { none },
+      ratio_max: if design.band is :between(_, high) { high } else { none },
+      ratio_tolerance_percent: if design.band is :within(percent) { percent } else { none },
     },
     stages_wanted: batch.stages_wanted,
     from_batch: batch.from_batch,
