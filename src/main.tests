@@ -360,9 +360,14 @@ const four_parts = "1,10000 2,10060 3,10070 4,10130"
 
 // Uploads design D with these fields put in, and a file whose lines are separated by spaces.
 fn post(client: TestClient, changes: [(Text, Text)], lines: Str? = none) -> Reply {
-  fields = Map.of_pairs(design_d + changes)
+  post_fields(client, design_d + changes, lines)
+}
+
+// A later field replaces an earlier one with its name.
+fn post_fields(client: TestClient, fields: [(Text, Text)], lines: Str?) -> Reply {
+  by_name = Map.of_pairs(fields)
   var parts = List<multipart.Part>()
-  for name, value in fields { parts.push(:field(name, value)) }
+  for name, value in by_name { parts.push(:field(name, value)) }
   file = (lines else "").replace(" ", "\n")
   if lines is not none {
     parts.push(:file("measurements", "bag.csv", "text/csv", file))
@@ -687,5 +692,126 @@ test "a repeat of a request that drew on a batch is told that it's already done"
     (a, keyed) = (post(ann, [wanting(2)], nine_parts), ann.with_header("idempotency-key", "k"))
     expect post(keyed, [from(a)]).status() == 201
     expect post(keyed, [from(a)]).text_at("error") == "already_done"
+  })
+}
+
+// The same as `post`, but with this percentage in place of design D's band.
+fn post_within(
+  client: TestClient,
+  percent: Str,
+  changes: [(Text, Text)],
+  lines: Str? = none,
+) -> Reply {
+  design: List<(Text, Text)> = [
+    ("c1_nominal", "10nF"),
+    ("tolerance", "5"),
+    ("ratio_tolerance", percent),
+  ]
+  post_fields(client, design + changes, lines)
+}
+
+fn nominals(c1: Str, c2: Str) -> List<(Text, Text)> { [("c1_nominal", c1), ("c2_nominal", c2)] }
+
+test "a percentage gives the same sheet as its two ends, and is shown in their place"
+    with scenarios {
+  with_server(() => {
+    ann = sign_up("ann")
+    blanks: List<(Text, Text)> = each([], [("ratio_min", ""), ("ratio_max", "")])
+    made = post_within(ann, "1", blanks, nine_parts)
+    expect pairs(made) == [(1, 2), (3, 4), (5, 6)]
+    expect sheet_of(ann, made) == sheet_of(ann, post(ann, [], nine_parts))
+    expect made.json_at("design")
+      == `{"c1_nominal_pf":10000.0,"c2_nominal_pf":10000.0,`
+        + `"tolerance_percent":5.00,"ratio_tolerance_percent":1.00}`
+    expect not ann.get("/batches").contains("ratio")
+  })
+}
+
+test "22 nF and 10 nF within 1% make a stage from 2.178 to 2.222" with scenarios {
+  with_server(() => {
+    (ann, design) = (sign_up("ann"), nominals("22nF", "10nF"))
+    for (c1, ratio) in [("21780", "2.178000"), ("22220", "2.222000")] {
+      made = post_within(ann, "1", design, "1,{c1} 2,10000")
+      expect pairs(made) == [(1, 2)] and column(made, "stages", "ratio") == ratio
+    }
+
+    for c1 in ["21779.9", "22220.1"] {
+      made = post_within(ann, "1", design, "1,{c1} 2,10000")
+      expect pairs(made).is_empty() and column(made, "leftovers", "part") == "1 2"
+    }
+  })
+}
+
+test "with a percentage, the closest stage is the nearest to the nominal values' ratio"
+    with scenarios {
+  with_server(() => {
+    design = nominals("22nF", "10nF") + [wanting(1)]
+    made = post_within(sign_up("ann"), "1", design, "1,21900 2,22050 3,22200 4,10000")
+    expect pairs(made) == [(2, 4)] and column(made, "stages", "ratio") == "2.205000"
+    expect column(made, "leftovers", "part") == "1 3"
+  })
+}
+
+test "0% pairs only parts whose ratio is exactly that of the nominal values" with scenarios {
+  with_server(() => {
+    ann = sign_up("ann")
+    made = post_within(ann, "0", [], "1,10000 2,10000.1 3,10200 4,10200")
+    expect pairs(made) == [(3, 4)] and column(made, "leftovers", "part") == "1 2"
+
+    // 10 / 4.7 isn't a whole number of millionths.
+    uneven = post_within(ann, "0", nominals("10nF", "4.7nF"), "1,10100 2,4747 3,10000.1 4,4700")
+    expect pairs(uneven) == [(1, 2)] and column(uneven, "leftovers", "part") == "3 4"
+  })
+}
+
+test "batches in a chain may give their bands in different ways, and keep them across a crash"
+    with scenarios {
+  with_server(() => {
+    ann = sign_up("ann")
+    a = post(ann, [wanting(2)], nine_parts)
+    expect a.json_at("design")
+      == `{"c1_nominal_pf":10000.0,"c2_nominal_pf":10000.0,`
+        + `"tolerance_percent":5.00,"ratio_min":0.990000,"ratio_max":1.010000}`
+
+    b = post_within(ann, "3", nominals("11nF", "10nF") + [from(a), wanting(1)])
+    expect pairs(b) == [(7, 1)] and column(b, "stages", "ratio") == "1.081443"
+    expect column(b, "leftovers", "part") == "2 8"
+    sheets = (sheet_of(ann, a), sheet_of(ann, b))
+
+    kill()
+    start([])
+    expect ann.get(path_of(a)).body == a.body and ann.get(path_of(b)).body == b.body
+    expect (sheet_of(ann, a), sheet_of(ann, b)) == sheets
+    expect pairs(post(ann, [from(b)], "10,9760")) == [(2, 10)]
+  })
+}
+
+fn is_bad_field(reply: Reply, field: Str) -> Bool {
+  reply.status() == 400 and reply.text_at("field") == field
+}
+
+test "a bad percentage, two bands or no band is refused, and nothing is saved" with scenarios {
+  with_server(() => {
+    ann = sign_up("ann")
+    for percent in ["100", "-1", "0.125", "one"] {
+      expect is_bad_field(post_within(ann, percent, [], nine_parts), "ratio_tolerance")
+    }
+
+    both: List<(Text, Text)> = [("ratio_min", "0.99"), ("ratio_max", "1.01")]
+    for ends in [both[..1], both[1..], both[..]] {
+      expect is_bad_field(post_within(ann, "1", ends, nine_parts), "ratio_tolerance")
+    }
+
+    no_band = post_fields(ann, [("c1_nominal", "10nF"), ("tolerance", "5")], nine_parts)
+    expect is_bad_field(no_band, "ratio_min") and ann.get("/batches").int_at("batches.size") == 0
+  })
+}
+
+test "a percentage's band may reach 1,000,000, and no further" with scenarios {
+  with_server(() => {
+    (ann, design) = (sign_up("ann"), nominals("1uF", "1pF"))
+    expect is_bad_field(post_within(ann, "1", design, "1,1uF 2,1"), "ratio_tolerance")
+    made = post_within(ann, "0", design, "1,1uF 2,1")
+    expect pairs(made) == [(1, 2)] and column(made, "stages", "ratio") == "1000000.000000"
   })
 }
