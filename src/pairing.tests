@@ -71,6 +71,29 @@ test "as many stages are built as by trying every way" (seed: u64) {
   }
 }
 
+test "with a percentage too, as many stages are built as by trying every way" (seed: u64) {
+  var rng = random.new(seed)
+  for _ in 0..20 {
+    (c1_nominal, c2_nominal, percent) = (90 + rng.below(30), 90 + rng.below(30), rng.below(12))
+    values = List.filled_by(rng.below(11), _ => 80 + rng.below(50))
+    makes = most_stages(values, (c1, c2) => {
+      c1_nominal * (100 - percent) * c2
+        <= 100 * c2_nominal * c1
+        <= c1_nominal * (100 + percent) * c2
+    })
+
+    design = Design {
+      c1_nominal: units.Picofarads.units(c1_nominal),
+      c2_nominal: units.Picofarads.units(c2_nominal),
+      tolerance: 99,
+      band: :within(units.Hundredths(percent)),
+    }
+
+    expect paired(design, values.map(tenths => Capacitance(units.Picofarads.units(tenths)))).size
+      == makes
+  }
+}
+
 test "the checks refuse a wrong answer from the search" {
   (design, parts) = (band(1, 1), bag([100, 100, 100, 200]))
   stage = Stage { c1: parts[0], c2: parts[1] }

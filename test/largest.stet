@@ -79,6 +79,23 @@ fn check_chain(api: web.Client) {
   }
 }
 
+// Values of up to a farad and the widest percentage, so any two parts make a stage, and comparing
+// their errors takes over 128 bits.
+fn check_widest_percentage(api: web.Client) {
+  bag = List.filled_by(part_count, i => "{i + 1},{1_000_000 - 99 * i}uF\n").join("")
+  made = upload(api, [
+    :field("c1_nominal", "1000000uF"),
+    :field("tolerance", "50"),
+    :field("ratio_tolerance", "99.99"),
+    :field("stages_wanted", "2500"),
+    :file("measurements", "bag.csv", "text/csv", bag),
+  ])
+
+  if made.stages.size != part_count / 2 or made.stages.any(it => it.c1.part != it.c2.part + 1) {
+    panic("each part isn't with its neighbor")
+  }
+}
+
 fn main() {
   url = settings.url("URL") else panic("URL isn't set")
   var api = web.Client { site: web.site(url) }, server = start()
@@ -102,5 +119,6 @@ fn main() {
 
   if not rows.all(row => row[0] == "assigned") { panic("a stage wasn't built") }
   check_chain(api)
+  check_widest_percentage(api)
   if exec.stop(server, :term, 10s) is not :exited(0) { panic("the server didn't stop cleanly") }
 }
