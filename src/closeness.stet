@@ -28,23 +28,23 @@ pub spec fn all_beat(design: Design, stages: [Stage], rival: Stage) -> Bool {
   every stage in stages { has_less_error(design, stage, rival) }
 }
 
-pub fn is_closer(design: Design, stage: Stage, other: Stage) -> Bool {
+// Both stages have to be inside the band, or the products may overflow.
+pub inline fn is_closer(design: Design, stage: Stage, other: Stage) -> Bool {
   claim result == has_less_error(design, stage, other)
 
-  is_product_less(
-    offset(design, stage).abs(),
-    other.c2.value.units,
-    offset(design, other).abs(),
-    stage.c2.value.units,
-  )
+  (own, others) = (offset(design, stage).abs(), offset(design, other).abs())
+  match design.band {
+    :between(_, _) => own * other.c2.value.units < others * stage.c2.value.units
+    :within(_) => is_product_less(own, other.c2.value.units, others, stage.c2.value.units)
+  }
 }
 
-const radix = 1 << 52
-type TwoDigits = i128 where 0 <= it < 1 << 104
+const radix = 1 << 44
+type TwoDigits = i128 where 0 <= it < 1 << 88
 type Digit = Int where 0 <= it < radix
 
 // These products may not fit in an i128, so it works a digit at a time, as in long multiplication.
-// big.Integer would allocate, and a large bag takes tens of millions of comparisons.
+// big.Integer would allocate, and a large bag takes millions of comparisons.
 fn is_product_less(a: TwoDigits, b: Digit, c: TwoDigits, d: Digit) -> Bool {
   claim result == (a * b < c * d)
 
@@ -56,8 +56,12 @@ fn is_product_less(a: TwoDigits, b: Digit, c: TwoDigits, d: Digit) -> Bool {
 pub fn is_below_middle(design: Design, stage: Stage) -> Bool { offset(design, stage) < 0 }
 
 fn offset(design: Design, stage: Stage) -> i128 {
-  (low, high, scale) = design.band.ends(design.c1_nominal, design.c2_nominal)
-  i128(2 * scale) * stage.c1.value.units - i128(low + high) * stage.c2.value.units
+  (middle, scale) = match design.band {
+    :between(low, high) => (low.units + high.units, 2_000_000)
+    :within(_) => (design.c1_nominal.units, design.c2_nominal.units)
+  }
+
+  i128(scale) * stage.c1.value.units - i128(middle) * stage.c2.value.units
 }
 
 // Puts two parts in the order with less error, of those that fit.

@@ -90,15 +90,23 @@ pub fn Design.fits(self, c1: Capacitance, c2: Capacitance) -> Bool {
     c2.units <= c1.units * 1_000_000 and c1.units <= c2.units * 1_000_000
   }
 
-  (low, high, scale) = @band.ends(@c1_nominal, @c2_nominal)
-  @is_near(c1, @c1_nominal)
-    and @is_near(c2, @c2_nominal)
-    and i128(low) * c2.units <= i128(scale) * c1.units <= i128(high) * c2.units
+  @is_near(c1, @c1_nominal) and @is_near(c2, @c2_nominal) and match @band {
+    // The general way would do for these too, but it's slower.
+    :between(low, high) => is_between(c1, c2, low.units, high.units, 1_000_000)
+    :within(_) => {
+      (low, high, scale) = @band.ends(@c1_nominal, @c2_nominal)
+      is_between(c1, c2, low, high, scale)
+    }
+  }
+}
+
+inline fn is_between(c1: Capacitance, c2: Capacitance, low: Int, high: Int, scale: Int) -> Bool {
+  i128(low) * c2.units <= i128(scale) * c1.units <= i128(high) * c2.units
 }
 
 // The band's lower and upper ends, as two numerators and their denominator. A percentage's ends
 // may not be whole millionths, so they can't be Ratios.
-pub fn Band.ends(self, c1_nominal: Capacitance, c2_nominal: Capacitance) -> (Int, Int, Int) {
+fn Band.ends(self, c1_nominal: Capacitance, c2_nominal: Capacitance) -> (Int, Int, Int) {
   match self {
     :between(low, high) => (low.units, high.units, 1_000_000)
     :within(percent) => (
