@@ -10,6 +10,7 @@ closest few, keeps the batch, and gives you a sheet that shows where each number
     tmp/main
 
 It listens on `HOST` (127.0.0.1) and `PORT` (8080), and keeps its data in the folder `DATA` (data).
+Back that up before you upgrade, since an earlier release may not open it afterwards.
 
 The server is for one workshop's trusted builders. Anyone who can reach it may sign up, and one
 account within its quota can take several hundred MB of memory, so don't open it to strangers.
@@ -36,6 +37,20 @@ The sheet:
     set aside,,,5,,6,The rest of the line isn't one value in whole tenths of a picofarad.,"5,OL",,
 
 A stage's `ratio` is C1/C2 to six decimal places, with halves rounded up, and is only for display.
+
+## The band as a percentage
+
+For "22 nF and 10 nF, matched to 1%", send `ratio_tolerance` in place of `ratio_min` and
+`ratio_max`:
+
+    printf '1,21.78nF\n2,10nF\n' > mixed.csv
+
+    curl -s 127.0.0.1:8080/batches -H "Authorization: Bearer $TOKEN" -F measurements=@mixed.csv \
+      -F c1_nominal=22nF -F c2_nominal=10nF -F tolerance=5 -F ratio_tolerance=1
+
+The band's middle is C1's nominal value divided by C2's, and it reaches that percentage of the
+middle each way, here from 2.178 to 2.222. Neither the middle nor the ends are rounded. The batch's
+`design` then has `ratio_tolerance_percent` in place of the two ends.
 
 ## One bag for several filters
 
@@ -74,6 +89,7 @@ of the batch that draws on it.
 | `c2_nominal` | C2's, if it differs |
 | `tolerance` | How far a part may be from nominal, in percent, with up to 2 decimal places |
 | `ratio_min`, `ratio_max` | The band for C1/C2, with up to 6 decimal places. Both ends are inside it, and it needn't include 1 |
+| `ratio_tolerance` | In place of those two: how far C1/C2 may be from the nominal values' ratio, written as `tolerance` is. The band's ends have to be from 0.000001 to 1,000,000 |
 | `stages_wanted` | Optional: how many stages to build, from 1 to 2,500 |
 | `from_batch` | Optional: the id of the batch to draw on |
 | `name`, `target_q` | Optional labels, which don't affect the pairing. `target_q` is a number with up to 6 decimal places |
@@ -102,7 +118,10 @@ and the used numbers that it's made from:
 - Each reading is listed once: in a stage, as a leftover, or as set aside.
 - A reading is set aside only for a reason that's true of it, and a leftover is within tolerance.
   Neither is also in a stage.
-- The tests of tolerance and of the band, and comparisons of errors, are exact, with no rounding.
+- The tests of tolerance and of the band, and comparisons of errors, are exact, with no rounding,
+  whichever way the band is given.
+- No stage's ratio is below 0.000001 or above 1,000,000. With `ratio_tolerance`, two parts at
+  exactly their nominal values always pass the test of the band.
 - The batch has passed the checks below, so a route can't save bins beside a design they don't suit.
 
 **Checked on every upload.** The search for pairs isn't proved, but the checks of its answer are. If
@@ -119,7 +138,8 @@ failed that, the server would refuse to start.
 **Proved of what's shown:** the sheet's CSV text and the record that becomes the JSON have just the
 batch's stages, numbered from 1 with each part in its position and the rightly rounded ratio, then
 its leftovers and what's set aside. Just the carried parts are marked. On the sheet, a `'` may be
-added to a cell so that a spreadsheet won't run or convert it.
+added to a cell so that a spreadsheet won't run or convert it. The record has the batch's band as
+it's kept: the two ends or the percentage, and never both.
 
 **Proved of who may do what,** trusting sign-in and the store:
 - No route edits a saved batch, and only its owner adds or removes it.
@@ -137,6 +157,8 @@ added to a cell so that a spreadsheet won't run or convert it.
 - That a valid upload is accepted, splitting the form into fields, reading the design,
   `stages_wanted` and `from_batch` from them, keeping the name and the target Q, and the excerpt of a
   line's text.
+- That the band that's kept is the one in the form, and which bands are refused.
+- That a design that an earlier release saved is read with the same band.
 - That the routes pass the caller's own upload, batch and chain to the proved code, and that the
   record is written as JSON. Drawn bags and chains go through the whole server, and are checked as a
   builder would.
