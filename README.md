@@ -100,52 +100,56 @@ may have 5,000 parts counting those that it carries, and a builder may keep 500 
 ## What's proved, checked and tested
 
 **Proved of the file:**
-- Each line gives one reading, in order, unless it's blank or the first line's header. A file counts
-  as having too many parts just when it has over 5,000 such lines.
-- A reading has the part number and the exact value that are on its line, in any unit, and lacks
-  one only if the line does. A line whose quotes break the CSV library's definition has no value,
-  but keeps its number unless the broken quote is in the number's own cell.
+- Every line is read, in order, except blank ones and a `part,value` header at the top. A file has
+  too many parts just when more than 5,000 lines remain.
+- A line's part number is read exactly from its first cell, however damaged the rest of the line is.
+- Its value is read exactly from its second cell, if that's a plain decimal in pF, nF or µF, in
+  whole tenths of a picofarad and at most 1 F. Any other value is unreadable. So is the value on a
+  line with broken quotes or a third cell, even an empty one.
 
 **Proved of drawing on a batch:**
 - What's carried is just that batch's leftovers and its parts that were out of tolerance, with the
   same numbers, values and lines.
 - A part counts as already used just when its number is in a stage of that batch, or of any earlier
-  one in its chain.
+  one in its chain. Batches outside that chain aren't looked at, so they may use the same part.
 
-**Proved of every batch that any route saves,** for the design, the carried and uploaded readings
-and the used numbers that it's made from:
+**Proved of every batch that's saved,** given its design, its parts and the numbers already used:
 - No part that's already used is in a stage or left over.
-- Each reading is listed once: in a stage, as a leftover, or as set aside.
-- A reading is set aside only for a reason that's true of it, and a leftover is within tolerance.
-  Neither is also in a stage.
+- Each line that's read and each carried part is listed once: in a stage, left over, or set aside.
+- A part is set aside only for a reason that's true of it, and a leftover is within tolerance for
+  C1 or C2. Neither is also in a stage.
 - The tests of tolerance and of the band, and comparisons of errors, are exact, with no rounding,
   whichever way the band is given.
 - No stage's ratio is below 0.000001 or above 1,000,000. With `ratio_tolerance`, two parts at
   exactly their nominal values always pass the test of the band.
-- The batch has passed the checks below, so a route can't save bins beside a design they don't suit.
+- The batch has passed the three checks below, for the design that's saved with it.
 
 **Checked on every upload.** The search for pairs isn't proved, but the checks of its answer are. If
 one failed, the upload would get a 500 and nothing would be saved.
 - No part is used twice, and every stage has two of the batch's parts, within tolerance and the band.
 - There are as many stages as were wanted, or else no other assignment has more.
 - With `stages_wanted`, there are no more than that, and no assignment with as many has a smaller
-  largest error. The search has to supply evidence of this and of the last rule.
+  largest error.
 
 A batch doesn't keep its file. When the server starts, it checks what it can of each one again: its
 stages are within tolerance and the band, and no part in one is listed anywhere else. If a batch
 failed that, the server would refuse to start.
 
-**Proved of what's shown:** the sheet's CSV text and the record that becomes the JSON have just the
-batch's stages, numbered from 1 with each part in its position and the rightly rounded ratio, then
-its leftovers and what's set aside. Just the carried parts are marked. On the sheet, a `'` may be
-added to a cell so that a spreadsheet won't run or convert it. The record has the batch's band as
-it's kept: the two ends or the percentage, and never both.
+**Proved of the sheet, and of the data that's sent as JSON:**
+- They show just the batch's stages, then its leftovers, and then what's set aside.
+- Stages are numbered from 1, with each part in its position and the ratio rightly rounded.
+- Just the carried parts are marked.
+- The JSON has the band that was saved: the two ends or the percentage, and never both.
+
+The sheet's column headings and the wording of each reason aren't proved. The sheet may add a `'` to
+a cell, so that a spreadsheet won't run or convert it.
 
 **Proved of who may do what,** trusting sign-in and the store:
 - No route edits a saved batch, and only its owner adds or removes it.
-- A stored batch is opened only for its owner, apart from the store's index, which reads its
-  `from_batch`. Looking one up, as its JSON and its sheet do, gives the same answer or refusal
-  whatever batches others have. That says nothing of timing.
+- A saved batch is opened only for its owner, except that the store reads its `from_batch` to keep
+  track of chains.
+- Looking up a batch for its JSON or its sheet gives the same answer or refusal whatever batches
+  others have. That says nothing of timing.
 
 **Checked on every change to the data:**
 - The quota holds.
@@ -160,8 +164,8 @@ it's kept: the two ends or the percentage, and never both.
 - That the band that's kept is the one in the form, and which bands are refused.
 - That a design that an earlier release saved is read with the same band.
 - That the routes pass the caller's own upload, batch and chain to the proved code, and that the
-  record is written as JSON. Drawn bags and chains go through the whole server, and are checked as a
-  builder would.
+  data is written out as JSON. Random bags and chains go through the whole server, and are checked as
+  a builder would.
 - The order of the stages and of the other lists, which part is C1 if both orders fit, which reason
   is given if several apply, and the entries in the list of batches.
 - The id in a 409, and that the checks on chains hold for requests at once and after a crash.
