@@ -40,3 +40,47 @@ I also saw two that the owner has already settled, and which still hold:
 ### Small things
 - Percentages and ratios may have a sign or an exponent, so `ratio_tolerance=1e1` is taken as 10%.
 - A field that isn't UTF-8 gets a 400 whose message names a library function, `Reader.finish_as_bytes`.
+
+## 2027-01-07, at a5ac11b: no bug found
+
+### What I tried, all through the built server, and chosen as what the review above left out
+- **Middling bags.** About 74,000 drawn bags of 13 to 600 parts, most with a band that leaves out 1,
+  were all accepted. For 13,207 of up to 50 parts, a separate model (the rank of a Tutte matrix)
+  agreed on the number of stages and the largest error. The stages' order and positions were right.
+- **Slow bags.** Breeding 1,305 full bags for slowness reached about 3 s. Of that slowest bag, 32 at
+  once were all saved, while another builder's uploads took under 0.1 s. Of 64 at once, 36 got 503,
+  and just the others were saved.
+- **A change during a slow upload.** Deleting its source, logging out or deleting the account makes
+  it fail with 404 or 401. After SIGTERM, just those that got 201 were kept. Of eight at once with
+  one `idempotency-key`, one was saved.
+- **The list and accounts.** Paging through 500 batches, deleting between pages, another builder's
+  cursor, odd paths, names and labels, a session that ended before a kill, and deleting an account
+  that has 500 full batches.
+- **Forms.** Chunked, cut short, sent twice in one body, and marked as compressed.
+- **Stored data.** Ten kills while the journal was being rewritten lost no batch, and brought no
+  deleted one back. A write that the disk refuses gets 507, and reading and deleting still work. Each
+  of 150 flipped bits in the journal made the server refuse to start. So does the release before
+  `ratio_tolerance` on today's data, which it leaves usable.
+
+### For the owner to decide
+Each of these follows README.md or NOTES.md, so none is a bug. Unless it's given, the design is 10nF,
+`tolerance` 5 and `ratio_tolerance` 1.
+
+1. **A misread value can reach a stage in a later batch.** A file that's cut short, so that `2,10010`
+   ends as `2,1001`, has part 2 set aside as out of tolerance. It's then carried as 1001 pF, and a
+   later design of 10nF and 1nF puts that 10 nF part in a stage as C2, with no warning.
+2. **A line inside a quoted cell is read as a part.** A spreadsheet's note that has line breaks gives
+   the lines `5,OL,"old reading:`, `2,10010` and `scrapped"`. With `1,10000` above them, part 2 goes
+   into a stage, though the lines on each side of it are set aside.
+3. **Without `stages_wanted`, two parts can go in the worse way round.** With 11nF and 10nF,
+   `tolerance` 10 and `ratio_tolerance` 20, the lines `1,11000` and `2,10000` put the 10 nF part in C1
+   and the 11 nF part in C2. The ratio is 0.909091, which is in the band, but the other order is exact.
+4. **One account can use up a small machine's memory.** 500 files of 5,000 long, unreadable lines
+   took about 400 MB. With `STET_MEMORY=200M`, after 174 of them, large uploads got 500, even another
+   builder's, and a large sheet got 503. Small ones still worked, and nothing was lost.
+
+### Small things
+- `GET /batches` takes a `from` that isn't a cursor, such as `null` or a batch's id, as the first
+  page. So a script that sends back the last page's `null` never ends.
+- A no-break space before the unit makes a value unreadable, though the sheet's copy of the line
+  looks just like `1,10 nF`, which is read.
