@@ -363,14 +363,17 @@ fn post(client: TestClient, changes: [(Text, Text)], lines: Str? = none) -> Repl
   post_fields(client, design_d + changes, lines)
 }
 
-// A later field replaces an earlier one with its name.
 fn post_fields(client: TestClient, fields: [(Text, Text)], lines: Str?) -> Reply {
+  post_form(client, fields, lines.map(it => it.replace(" ", "\n")))
+}
+
+// A later field replaces an earlier one with its name.
+fn post_form(client: TestClient, fields: [(Text, Text)], file: Text?) -> Reply {
   by_name = Map.of_pairs(fields)
   var parts = List<multipart.Part>()
   for name, value in by_name { parts.push(:field(name, value)) }
-  file = (lines else "").replace(" ", "\n")
-  if lines is not none {
-    parts.push(:file("measurements", "bag.csv", "text/csv", file))
+  if file is some(content) {
+    parts.push(:file("measurements", "bag.csv", "text/csv", content))
   }
 
   send(client, multipart.encode(parts))
@@ -813,5 +816,65 @@ test "a percentage's band may reach 1,000,000, and no further" with scenarios {
     expect is_bad_field(post_within(ann, "1", design, "1,1uF 2,1"), "ratio_tolerance")
     made = post_within(ann, "0", design, "1,1uF 2,1")
     expect pairs(made) == [(1, 2)] and column(made, "stages", "ratio") == "1000000.000000"
+  })
+}
+
+// Uploads these lines as they're written, with 10nF matched to 1% unless `changes` say otherwise.
+fn post_lines(client: TestClient, lines: [Text], changes: [(Text, Text)] = []) -> Reply {
+  design: List<(Text, Text)> = [
+    ("c1_nominal", "10nF"),
+    ("tolerance", "5"),
+    ("ratio_tolerance", "1"),
+  ]
+  post_form(client, design + changes, lines.join("\n"))
+}
+
+const noted_bag: List<Text> = ["1,10000", `5,OL,"old reading:`, "2,10010", `scrapped"`]
+
+test "a line of a note isn't put in a stage, or carried" with scenarios {
+  with_server(() => {
+    ann = sign_up("ann")
+    made = post_lines(ann, noted_bag)
+    expect pairs(made).is_empty() and column(made, "leftovers", "part") == "1"
+    expect made.int_at("set_aside.size") == 3 and made.int_at("set_aside.0.part") == 5
+    expect made.text_at("set_aside.0.reason") == "unreadable_value"
+
+    why = "The line is inside quotes. The open quote is on line 2."
+    reason = `"reason":"inside_quotes","explanation":"` + why + `"}`
+    expect made.json_at("set_aside.1") == `{"line":3,"text":"2,10010",` + reason
+    expect made.json_at("set_aside.2") == `{"line":4,"text":"scrapped\"",` + reason
+    expect sheet_of(ann, made)[3] == "set aside,,,,,3,{why},'2,10010,,"
+
+    kill()
+    start([])
+    expect ann.get(path_of(made)).body == made.body
+    later = post_lines(ann, ["2,10020"], [from(made)])
+    expect pairs(later) == [(1, 2)] and column(later, "stages", "ratio") == "0.998004"
+    expect later.json_at("stages.0.c1.carried") == "true" and later.json_at("set_aside") == "[]"
+  })
+}
+
+test "a line of a note doesn't make a part's own line a repeat" with scenarios {
+  with_server(() => {
+    made = post_lines(sign_up("ann"), noted_bag + ["2,10020"])
+    expect pairs(made) == [(1, 2)] and made.int_at("stages.0.c2.line") == 5
+    expect column(made, "set_aside", "reason")
+      == `"unreadable_value" "inside_quotes" "inside_quotes"`
+  })
+}
+
+test "one stray quote spoils its own line, and two set aside the lines between them"
+    with scenarios {
+  with_server(() => {
+    ann = sign_up("ann")
+    lines: List<Text> = ["1,10000", `5,"OL`, "2,10010"]
+    one = post_lines(ann, lines)
+    expect pairs(one) == [(1, 2)] and column(one, "set_aside", "line") == "2"
+    expect column(one, "set_aside", "reason") == `"unreadable_value"`
+
+    two = post_lines(ann, lines + [`6,"OL`, "3,10020"])
+    expect pairs(two) == [(1, 3)] and column(two, "set_aside", "line") == "2 3 4"
+    expect column(two, "set_aside", "reason")
+      == `"unreadable_value" "inside_quotes" "inside_quotes"`
   })
 }
