@@ -52,6 +52,15 @@ pub spec fn part_lines(lines: [List<u8>]) -> List<Int> {
   range_list(1, lines.size + 1).filter(n => is_part_line(lines, n))
 }
 
+spec fn is_odd_line(line: [u8]) -> Bool { line.count(c => c == '"') % 2 == 1 }
+
+// Lines with an odd number of quotes pair off from the top. This one is inside a pair if those
+// above it leave one over, and that one has a partner.
+spec fn is_inside_quotes(lines: [List<u8>], number: Int) -> Bool {
+  above = lines[..number - 1].count(line => is_odd_line(line))
+  above % 2 == 1 and above < lines.count(line => is_odd_line(line))
+}
+
 // Whether the reading has the line's part number and value, and lacks one only if the line does.
 spec fn says(line: [u8], reading: Reading) -> Bool {
   cells = cells_in(line)
@@ -64,9 +73,19 @@ spec fn says(line: [u8], reading: Reading) -> Bool {
     }
 }
 
-// Whether each line that's meant as a part has just one reading, in order, which is what it says.
+// A line that's inside quotes gives no part, and any other gives what it says.
+spec fn is_reading_of(reading: Reading, lines: [List<u8>]) -> Bool {
+  1 <= reading.line <= lines.size
+    and not reading.carried
+    and if is_inside_quotes(lines, reading.line) {
+      reading.number is none and reading.value is none
+    } else {
+      says(lines[reading.line - 1], reading)
+    }
+}
+
+// Whether each line that's meant as a part has just one reading, in order.
 pub spec fn are_readings_of(readings: [Reading], lines: [List<u8>]) -> Bool {
-  readings.map(reading => reading.line) == part_lines(lines) and every reading in readings {
-    1 <= reading.line <= lines.size and says(lines[reading.line - 1], reading)
-  }
+  readings.map(reading => reading.line) == part_lines(lines)
+    and every reading in readings { is_reading_of(reading, lines) }
 }

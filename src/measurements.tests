@@ -120,3 +120,26 @@ test "a line keeps its part number, whatever follows the separator" (
   [reading] = read_file(first + [",", ";", "\t"][Int(separator)] + damage) else panic("not one")
   expect reading.number == number
 }
+
+type NoteLine = blank | words | like_a_part(PartNumber) | in_quotes(PartNumber)
+data Row { number: PartNumber, note: List<NoteLine> }
+
+test "a spreadsheet's parts are just its rows, whatever their notes hold" (
+  rows: List<Row>,
+  ending: Ending,
+) {
+  var sheet = csv.Writer.for_programs(',', :lf)
+  for row in rows {
+    note = row.note.map(line => match line {
+      :blank => ""
+      :words => Text(`2" leads`)
+      :like_a_part(number) => "{number},100"
+      :in_quotes(number) => "{number},\"100\""
+    })
+
+    sheet.write_row(["{row.number}", "100", note.join("\n")])
+  }
+
+  file = sheet.take_text().replace("\n", ["\n", "\r\n", "\r"][Int(ending)])
+  expect read_file(file).filter_map(it => it.number) == rows.map(row => row.number)
+}
