@@ -10,7 +10,8 @@ None.
    the ends of a band that I give as a percentage too.
 3. No other way of pairing my parts would build more stages. If I give `stages_wanted`, none gets
    nearer that number, and none with as many stages has a smaller largest error.
-4. A part that's out of tolerance, or whose line can't be read, never goes into a stage.
+4. A part that's out of tolerance, or whose line can't be read, never goes into a stage. A line
+   that's inside quotes never gives a part.
 5. Every part that I upload or carry is on the sheet once: in a stage, left over, or set aside with
    a reason.
 6. A batch that was accepted stays as it was until I delete it, so the sheet on my bench stays right.
@@ -51,11 +52,16 @@ None.
 - The file is UTF-8, with any line ending. A line's two cells are separated by a comma, a semicolon
   or a tab, and may be quoted. A line with a third cell is unreadable, since `7,100,5` may mean 100.5.
   A line's part number is what's before its first separator, however damaged the rest is.
+- Lines with an odd number of `"` pair off from the top. Each line after the first of a pair, up to
+  and including the second, is inside quotes. It has no part number or value, and counts toward the
+  5,000. Its explanation gives the line of the open quote. The first of a pair, and a last one with
+  no partner, are read by themselves.
 - Only blank lines are skipped, and `part,value` if it's the first line that isn't blank. Any other
   header is set aside. A byte-order mark at the start of a line is ignored.
-- A line that's set aside gets one reason, the first of `unreadable_number`, `unreadable_value`,
-  `already_used`, `repeated_number` and `out_of_tolerance` that applies. The first 80 bytes of its
-  text are kept, with U+FFFD in place of control characters and of bytes that aren't UTF-8.
+- A line that's set aside gets one reason, the first of `inside_quotes`, `unreadable_number`,
+  `unreadable_value`, `already_used`, `repeated_number` and `out_of_tolerance` that applies. The
+  first 80 bytes of its text are kept, with U+FFFD in place of control characters and of bytes that
+  aren't UTF-8.
 - An upload is refused with 400 if it has no parts, a bad field, an unknown field or a name of over
   200 characters. It gets 413 if it's too large, and 409 at the quota. A blank field counts as missing.
 - With `from_batch`, a bad field or file is refused first, then an unknown batch (404), then too few

@@ -97,12 +97,22 @@ of the batch that draws on it.
 A value is in picofarads, unless it ends in `nF`, `uF` or `µF`. An upload may have 1 MiB, a batch
 may have 5,000 parts counting those that it carries, and a builder may keep 500 batches.
 
+The reader has these limits:
+- **Two stray quotes set aside the lines between them.** A file can't always tell them from a note
+  with line breaks, so lines with an odd number of `"` pair off from the top. Each line after the
+  first of a pair, up to and including the second, is set aside as `inside_quotes`.
+- **The file must be UTF-8.** In another encoding, a `µ` or every line may be unreadable.
+- **A value that's cut short is taken as written,** also when it's carried. If the file ends partway
+  through `2,10010`, part 2 may be read as 1001 pF, and a later design may put it in a stage.
+
 ## What's proved, checked and tested
 
 **Proved of the file:**
 - Every line is read, in order, except blank ones and a `part,value` header at the top. A file has
   too many parts just when more than 5,000 lines remain.
-- A line's part number is read exactly from its first cell, however damaged the rest of the line is.
+- A line counts as inside quotes just when the rule above says so, and then gives no part number or
+  value. The line that's kept as its open quote is the first of its pair.
+- Any other line's part number is read exactly from its first cell, however damaged the rest is.
 - Its value is read exactly from its second cell, if that's a plain decimal in pF, nF or µF, in
   whole tenths of a picofarad and at most 1 F. Any other value is unreadable. So is the value on a
   line with broken quotes or a third cell, even an empty one.

@@ -54,34 +54,44 @@ pub spec fn part_lines(lines: [List<u8>]) -> List<Int> {
 
 spec fn is_odd_line(line: [u8]) -> Bool { line.count(c => c == '"') % 2 == 1 }
 
+spec fn odd_count(lines: [List<u8>]) -> Int { lines.count(line => is_odd_line(line)) }
+
 // Lines with an odd number of quotes pair off from the top. This one is inside a pair if those
 // above it leave one over, and that one has a partner.
 spec fn is_inside_quotes(lines: [List<u8>], number: Int) -> Bool {
-  above = lines[..number - 1].count(line => is_odd_line(line))
-  above % 2 == 1 and above < lines.count(line => is_odd_line(line))
+  above = odd_count(lines[..number - 1])
+  above % 2 == 1 and above < odd_count(lines)
 }
 
-// Whether the reading has the line's part number and value, and lacks one only if the line does.
+// Whether `open_quote` is the first line of the pair that this line is inside, or none if there's
+// no such pair.
+spec fn is_open_quote_for(open_quote: Int?, lines: [List<u8>], number: Int) -> Bool {
+  first = open_quote else return not is_inside_quotes(lines, number)
+  is_inside_quotes(lines, number)
+    and 1 <= first < number
+    and is_odd_line(lines[first - 1])
+    and every i in first..number - 1 { not is_odd_line(lines[i]) }
+}
+
+// Whether the reading has the line's part number and value, and lacks one only if the line does. A
+// line that's inside quotes has neither.
 spec fn says(line: [u8], reading: Reading) -> Bool {
+  if reading.carried { return false }
+  if reading.open_quote is not none { return reading.number is none and reading.value is none }
+
   cells = cells_in(line)
-  not reading.carried
-    and (every number: PartNumber {
-      (reading.number == number) == (first_cell_in(line).parse_digits(10) == number)
-    })
+  (every number: PartNumber {
+    (reading.number == number) == (first_cell_in(line).parse_digits(10) == number)
+  })
     and every value: Capacitance {
       (reading.value == value) == (cells.size == 2 and spells_capacitance(cells[1].trim(), value))
     }
 }
 
-// A line that's inside quotes gives no part, and any other gives what it says.
 spec fn is_reading_of(reading: Reading, lines: [List<u8>]) -> Bool {
   1 <= reading.line <= lines.size
-    and not reading.carried
-    and if is_inside_quotes(lines, reading.line) {
-      reading.number is none and reading.value is none
-    } else {
-      says(lines[reading.line - 1], reading)
-    }
+    and is_open_quote_for(reading.open_quote, lines, reading.line)
+    and says(lines[reading.line - 1], reading)
 }
 
 // Whether each line that's meant as a part has just one reading, in order.

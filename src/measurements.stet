@@ -1,5 +1,5 @@
 // Reads a measurement file, which has a part's number and its value on each line. Each line is read
-// by itself, so a damaged one can't take its neighbors with it.
+// by itself, unless it's inside a pair of quotes, as the lines of a spreadsheet's note are.
 part file_format
 
 import csv
@@ -19,14 +19,16 @@ const byte_order_mark = "\u{feff}"
 pub type PartNumber = Int where 0 <= it <= 999_999_999
 
 // A line of the file, with what could be read of it. Lines are counted from 1. A carried reading
-// is from an earlier batch's file, and has no text.
+// is from an earlier batch's file, and has no text. If the line is inside quotes, `open_quote` is
+// the line where they start.
 pub data Reading {
   line: Int,
   text: Text,
   number: PartNumber?,
   value: Capacitance?,
   carried: Bool = false,
-}
+  open_quote: Int? = none,
+} where open_quote is none or (number is none and value is none)
 
 pub data TooManyLines {}
 
@@ -39,8 +41,12 @@ pub fn read_file(file: [u8]) -> List<Reading> {
   decoded = file.utf8_lossy()
   text = decoded.trim_prefix(byte_order_mark).replace("\r\n", "\n").replace("\r", "\n")
   spec lines = lines_in(file)
+  prove odd_count(text.bytes.parts('\n')) == odd_count(lines) by {
+    prove identical(text.bytes.parts('\n'), lines)
+  }
 
   var readings = List<Reading>(), line_number = 0, is_first = true
+  var odd_lines_left = count_odd_lines(text), open_quote: Int? = none
   for line in text.split('\n') {
     invariant 0 <= line_number <= lines.size and _rest.remaining() == lines[line_number..]
     invariant is_first == every i in 0..line_number { is_blank(lines[i]) }
@@ -48,12 +54,17 @@ pub fn read_file(file: [u8]) -> List<Reading> {
     invariant readings.map(reading => reading.line)
       == range_list(1, line_number + 1).filter(n => is_part_line(lines, n))
 
-    // Each reading so far is what its own line says.
-    invariant every reading in readings {
-      1 <= reading.line <= lines.size and says(lines[reading.line - 1], reading)
-    }
+    invariant every reading in readings { is_reading_of(reading, lines) }
+    invariant odd_lines_left == odd_count(lines) - odd_count(lines[..line_number])
+    invariant is_open_quote_for(open_quote, lines, line_number + 1)
 
     line_number += 1
+    inside = open_quote
+    if has_odd_quotes(line) {
+      odd_lines_left -= 1
+      open_quote = if inside is none and odd_lines_left > 0 { line_number } else { none }
+    }
+
     if line.is_blank() { continue }
     is_skipped = is_first and is_header(line)
     is_first = false
@@ -67,10 +78,33 @@ pub fn read_file(file: [u8]) -> List<Reading> {
     prove part_lines(lines).size > readings.size
 
     if readings.size == max_lines { fail TooManyLines {} }
-    readings.push(read_line(line_number, line))
+    readings.push(read_line(line_number, line, inside))
   }
 
   readings
+}
+
+fn has_odd_quotes(line: Str) -> Bool {
+  claim result == is_odd_line(line)
+
+  line.bytes.count(c => c == '"') % 2 == 1
+}
+
+fn count_odd_lines(text: Str) -> Int {
+  spec lines = text.bytes.parts('\n')
+  claim result == odd_count(lines)
+
+  var count = 0
+  spec var done = 0
+  for line in text.split('\n') {
+    invariant 0 <= done <= lines.size and _rest.remaining() == lines[done..]
+    invariant count == odd_count(lines[..done])
+
+    if has_odd_quotes(line) { count += 1 }
+    spec done += 1
+  }
+
+  count
 }
 
 // Only this header is skipped. Any other might be a mistyped part, so it's listed as unreadable.
@@ -81,8 +115,12 @@ fn is_header(line: Str) -> Bool {
   first == "part" and second == "value"
 }
 
-fn read_line(line: Int, text: Str) -> Reading {
-  claim result.line == line and says(text, result)
+fn read_line(line: Int, text: Str, open_quote: Int?) -> Reading {
+  claim result.line == line and result.open_quote == open_quote and says(text, result)
+
+  if open_quote is not none {
+    return Reading { line, text: excerpt(text), number: none, value: none, open_quote }
+  }
 
   Cells { first, second } = cells_of(text)
   Reading {

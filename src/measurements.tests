@@ -34,8 +34,8 @@ test "a line with a bad part number has none" {
   expect read(each(",100", "A7,100", "-7,100", "7.5,100", "1000000000,100")) == [(1, none, 1000)]
 }
 
-test "an open quote or a bad byte spoils only its own line" {
-  file = concat(["1,\"100\n2,1", [0xff, 0], "\n3,100\"\n4,100"])
+test "a quote with no partner, or a bad byte, spoils only its own line" {
+  file = concat(["1,\"100\n2,1", [0xff, 0], "\n3,1\"00\"\n4,100"])
   expect read(file) == [(1, 1, none), (2, 2, none), (3, 3, none), (4, 4, 1000)]
   expect read_file(file)[1].text == "2,1\u{fffd}\u{fffd}"
 }
@@ -142,4 +142,40 @@ test "a spreadsheet's parts are just its rows, whatever their notes hold" (
 
   file = sheet.take_text().replace("\n", ["\n", "\r\n", "\r"][Int(ending)])
   expect read_file(file).filter_map(it => it.number) == rows.map(row => row.number)
+}
+
+type Quotes = Int where 0 <= it <= 4
+
+test "lines with an odd number of quotes pair off from the top" (counts: List<Quotes?>) {
+  lines = counts.map(count => count.map(it => "7,100" + `"`.repeat(it)) else "")
+  var odd = List<Int>(), expected = read_each(lines)
+  for at, count in counts {
+    if count is some(quotes) and quotes % 2 == 1 { odd.push(at + 1) }
+  }
+
+  for pair in odd.chunks(2) {
+    [first, second] = pair else continue
+    for edit reading in expected {
+      if first < reading.line <= second {
+        reading = Reading { ..reading, number: none, value: none, open_quote: first }
+      }
+    }
+  }
+
+  expect read_file(lines.join("\n")) == expected
+}
+
+// Reads each line as if it were the only one in its file.
+fn read_each(lines: [Text]) -> List<Reading> {
+  var readings = List<Reading>()
+  for at, line in lines {
+    readings += read_file(line).map(reading => Reading { ..reading, line: at + 1 })
+  }
+
+  readings
+}
+
+test "lines inside quotes count toward the limit" {
+  expect read_file(`"` + "\n1,1".repeat(4999) + `"`).size == 5000
+  expect read_file(`"` + "\n1,1".repeat(5000) + `"`) fails TooManyLines {}
 }

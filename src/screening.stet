@@ -6,6 +6,7 @@ import ./units { Capacitance }
 pub data Part { line: Int, number: PartNumber, value: Capacitance, carried: Bool = false }
 
 pub table Reason    | explanation: Str {
+  inside_quotes     | "The line is inside quotes."
   unreadable_number | "The line's first cell isn't a part number."
   unreadable_value  | "The rest of the line isn't one value in whole tenths of a picofarad."
   already_used      | "The part is in a stage of an earlier batch."
@@ -14,6 +15,11 @@ pub table Reason    | explanation: Str {
 }
 
 pub data SetAside { reading: Reading, reason: Reason }
+
+pub fn SetAside.explanation(self) -> Text {
+  line = @reading.open_quote else return @reason.explanation
+  "{@reason.explanation} The open quote is on line {line}."
+}
 
 // Both lists are in the readings' order.
 pub data Screened { parts: List<Part>, set_aside: List<SetAside> }
@@ -30,6 +36,7 @@ pub spec fn applies(
   used: Used,
 ) -> Bool {
   match reason {
+    :inside_quotes => reading.open_quote is not none
     :unreadable_number => reading.number is none
     :unreadable_value => reading.value is none
     :already_used => reading.number is some(number) and used.has(number)
@@ -86,6 +93,7 @@ pub fn screen(design: Design, readings: [Reading], used: Used) -> Screened {
 type Verdict = usable(Part) | unusable(Reason)
 
 fn judge(design: Design, readings: [Reading], used: Used, reading: Reading) -> Verdict {
+  if reading.open_quote is not none { return :unusable(:inside_quotes) }
   number = reading.number else return :unusable(:unreadable_number)
   value = reading.value else return :unusable(:unreadable_value)
   if used.has(number) { return :unusable(:already_used) }

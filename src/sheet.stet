@@ -71,7 +71,7 @@ spec fn shows_aside(row: [Text], aside: SetAside) -> Bool {
       row[4] == ""
     })
     and row[5] == signed_decimal(reading.line)
-    and row[6] == aside.reason.explanation
+    and row[6] == aside.explanation()
     and row[7] == reading.text
     and row[8] == ""
     and shows_carried(row[9], reading.carried)
@@ -144,7 +144,7 @@ fn set_aside_row(aside: SetAside) -> List<Text> {
     number,
     value,
     "{reading.line}",
-    aside.reason.explanation,
+    aside.explanation(),
     reading.text,
     "",
     yes_or_empty(reading.carried),

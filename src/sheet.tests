@@ -31,10 +31,15 @@ test "each line of the file is on the sheet exactly once" (lines: List<Line>) {
 
   rows = rows_for(texts.join("\n"))
   expect rows.size == lines.size
+  is_odd = texts.map(text => text.count(`"`) % 2 == 1)
   for at, text in texts {
     row = try rows.first_where(it => it[5] == "{at + 1}")
     expect row.size == 10 and (row[0] == "set aside") == (row[6] != "")
-    if lines[at] is :measured(_, _) { expect "{row[3]},{row[4]}" == text }
+    if is_odd[..at].count(it => it) % 2 == 1 and is_odd[at..].has(true) {
+      expect row[3] == "" and row[4] == "" and row[6].starts_with("The line is inside quotes.")
+    } else if lines[at] is :measured(_, _) {
+      expect "{row[3]},{row[4]}" == text
+    }
   }
 }
 

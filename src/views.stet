@@ -92,7 +92,7 @@ spec fn shows_aside(view: SetAsideView, aside: SetAside) -> Bool {
     and view.line == aside.reading.line
     and view.text == aside.reading.text
     and view.reason == aside.reason
-    and view.explanation == aside.reason.explanation
+    and view.explanation == aside.explanation()
     and shows_carried(view.carried, aside.reading.carried)
 }
 
@@ -156,7 +156,7 @@ pub fn whole(id: Str, batch: Batch) -> BatchView {
       line: aside.reading.line,
       text: aside.reading.text,
       reason: aside.reason,
-      explanation: aside.reason.explanation,
+      explanation: aside.explanation(),
       carried: true_or_none(aside.reading.carried),
     }),
   }
