@@ -1,6 +1,11 @@
 // These tests break each rule in `State.rules` on purpose. The routes never do, so nothing else
 // would notice if a rule were weakened or removed.
+import bytes
+import codec
+import csv
+import ./carrying
 import ./measurements
+import ./sheet
 
 // Returns whether the rules let `user_id` make this edit, starting from a State in which Ann has
 // one batch.
@@ -104,4 +109,29 @@ test "only one batch draws on a batch" {
   state = chain_of_two()
   expect state.batches.has_conflict(("ann", "c"), batch_of("ann", "filter", "a"))
   expect not state.batches.has_conflict(("ann", "c"), batch_of("ann", "filter", "b"))
+}
+
+// What an earlier release saved for 11nF and 10nF, with `tolerance` 10 and `ratio_tolerance` 20.
+// The lines were "1,11000", "2,10000", "3,10000,", "?" and "4,5".
+const earlier_row =
+  "87df306132fe3e6aaa01d0acece4f040e0850000001cd32da4593a5e021ab0ad01c1e4ea19d0071aa0860119"
+    + "e803e000e0835b057c08725ba102f057095e84fc01766b949125d602021aa086010084fc01766b949125d601"
+    + "011ab0ad0100a302c579baa685fc01766b949125d6d8f30303e00048332c31303030302cc0515e85fc01766b"
+    + "949125d6d8f304e0e000413fc05db985fc01766b949125d6d8f3050418320043342c35c0694960"
+
+test "a batch that an earlier release saved keeps its sheet, and can be drawn on" {
+  batch = try bytes.read_row<Batch>(try codec.from_hex(earlier_row))
+  var written = sheet.of(batch.bins)
+  expect csv.rows(written.take_text(), ',')[1..].map(row => row.join("|")) == [
+    "assigned|1|C1|2|10000.0|2|||0.909091|",
+    "assigned|1|C2|1|11000.0|1|||0.909091|",
+    "set aside|||3||3|The rest of the line isn't one value in whole tenths of a picofarad.|'3,10000,||",
+    "set aside|||||4|The line's first cell isn't a part number.|?||",
+    "set aside|||4|5.0|5|The value is outside the nominal tolerance.|'4,5||",
+  ]
+
+  var state = State {}
+  state.batches.insert(("ann", "a"), Private("ann", batch))
+  expect carrying.carried_from(batch.bins).map(it => it.line) == [5]
+  expect is_allowed_from(state, "ann", after => add_link(edit after, "b", "a", "3,100\n5,100"))
 }
