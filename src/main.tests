@@ -878,3 +878,11 @@ test "one stray quote spoils its own line, and two set aside the lines between t
       == `"unreadable_value" "inside_quotes" "inside_quotes"`
   })
 }
+
+test "two parts that fit either way round go in as they were designed" with scenarios {
+  with_server(() => {
+    design = nominals("11nF", "10nF") + [("tolerance", "10"), ("ratio_tolerance", "20")]
+    made = post_lines(sign_up("ann"), ["1,11000", "2,10000"], design)
+    expect pairs(made) == [(1, 2)] and column(made, "stages", "ratio") == "1.100000"
+  })
+}
