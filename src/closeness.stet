@@ -1,5 +1,5 @@
 // Compares stages by their error, which is the exact distance of C1/C2 from the band's middle.
-import ./design { Design }
+import ./design { Design, is_good_stage }
 import ./pairing { Stage }
 import ./screening { Part }
 
@@ -26,6 +26,15 @@ pub spec fn is_worst_of(design: Design, stages: [Stage], worst: Stage) -> Bool {
 // Whether the largest error of these stages is less than the rival's.
 pub spec fn all_beat(design: Design, stages: [Stage], rival: Stage) -> Bool {
   every stage in stages { has_less_error(design, stage, rival) }
+}
+
+// If the parts fit the other way round too, that has more error, or as much and no smaller a C1.
+pub spec fn is_in_best_order(design: Design, stage: Stage) -> Bool {
+  swapped = Stage { c1: stage.c2, c2: stage.c1 }
+  if is_good_stage(design, swapped.c1.value, swapped.c2.value) {
+    has_less_error(design, stage, swapped)
+      or (not has_less_error(design, swapped, stage) and stage.c1.value <= stage.c2.value)
+  }
 }
 
 // Both stages have to be inside the band, or the products may overflow.
