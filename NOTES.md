@@ -23,6 +23,8 @@ None.
 10. Only one batch at a time draws on a batch, which stays for as long as it's drawn on.
 11. A batch has one band, from `ratio_tolerance` or from the two ends, and its JSON shows the one
     that I gave.
+12. No new stage would have less error with its two parts swapped, if they fit that way. On a tie,
+    the smaller part is C1. A batch that an earlier release saved keeps its order.
 
 ## Other rules
 - A design is C1's and C2's nominal values, a tolerance and a band. A part may take either position
@@ -33,9 +35,9 @@ None.
   if an exact end of its band is below 0.000001 or above 1,000,000. With none of the three, it names
   `ratio_min`.
 - Without `stages_wanted`, any assignment with the most stages may be chosen, however far it is from
-  the band's middle. If both orders of a stage fit, the smaller part is C1.
-- With it, the order with less error is used, and on a tie the smaller part is C1. Only the largest
-  error is made as small as it can be. The field is digits alone, so `4.0` and `+4` get 400.
+  the band's middle.
+- With it, only the largest error is made as small as it can be. The field is digits alone, so `4.0`
+  and `+4` get 400.
 - Stages are numbered from 1, in order of their smaller value. Among leftovers and parts set aside,
   carried parts come first, by number, and then the rest in the file's order.
 - If a part number is on two lines, all of them are set aside, even if they agree. A line whose

@@ -37,6 +37,8 @@ The sheet:
     set aside,,,5,,6,The rest of the line isn't one value in whole tenths of a picofarad.,"5,OL",,
 
 A stage's `ratio` is C1/C2 to six decimal places, with halves rounded up, and is only for display.
+Its error is the exact distance of C1/C2 from the middle of the band. If its two parts fit either way
+round, they go in the order with less error, and on a tie the smaller one is C1.
 
 ## The band as a percentage
 
@@ -54,9 +56,8 @@ middle each way, here from 2.178 to 2.222. Neither the middle nor the ends are r
 
 ## One bag for several filters
 
-With `stages_wanted`, a batch has that many stages, or as many as possible if that's fewer. A
-stage's error is the exact distance of C1/C2 from the middle of the band, and the stages are chosen
-so that the largest error is as small as it can be. The other good parts are left over.
+With `stages_wanted`, a batch has that many stages, or as many as possible if that's fewer. They
+are chosen so that the largest error is as small as it can be. The other good parts are left over.
 
 With `from_batch`, a batch carries an earlier one's leftovers and its parts that were out of
 tolerance, and judges them by its own design. A file is then optional, and adds parts.
@@ -130,6 +131,8 @@ The reader has these limits:
   C1 or C2. Neither is also in a stage.
 - The tests of tolerance and of the band, and comparisons of errors, are exact, with no rounding,
   whichever way the band is given.
+- No stage would have less error with its two parts swapped, if they fit that way, and on a tie the
+  smaller part is C1. A batch that an earlier release saved keeps the order that it had.
 - No stage's ratio is below 0.000001 or above 1,000,000. With `ratio_tolerance`, two parts at
   exactly their nominal values always pass the test of the band.
 - The batch has passed the three checks below, for the design that's saved with it.
@@ -172,12 +175,13 @@ a cell, so that a spreadsheet won't run or convert it.
   `stages_wanted` and `from_batch` from them, keeping the name and the target Q, and the excerpt of a
   line's text.
 - That the band that's kept is the one in the form, and which bands are refused.
-- That a design that an earlier release saved is read with the same band.
+- That a design that an earlier release saved is read with the same band, and a batch with the same
+  sheet.
 - That the routes pass the caller's own upload, batch and chain to the proved code, and that the
   data is written out as JSON. Random bags and chains go through the whole server, and are checked as
   a builder would.
-- The order of the stages and of the other lists, which part is C1 if both orders fit, which reason
-  is given if several apply, and the entries in the list of batches.
+- The order of the stages and of the other lists, which reason is given if several apply, and the
+  entries in the list of batches.
 - The id in a 409, and that the checks on chains hold for requests at once and after a crash.
 - That listing, uploading, drawing on and deleting give away nothing about others' batches.
 - That a batch is only removed when its owner asks, and survives crashes and disk faults.

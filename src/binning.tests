@@ -1,5 +1,6 @@
 import ./bags
 import ./measurements
+import ./units
 
 const matched = Design {
   c1_nominal: 1000,
@@ -44,10 +45,30 @@ test "stages are in order of their smaller value, and the rest are in the file's
   expect bins.stages.map(stage => min(stage.c1.value.units, stage.c2.value.units)).is_sorted()
   expect bins.leftovers.map(part => part.line).is_sorted()
   expect bins.set_aside.map(aside => aside.reading.line).is_sorted()
+}
 
-  // If both orders fit, the smaller part is C1.
-  for stage in bins.stages {
-    expect stage.c1.value <= stage.c2.value or not bag.design.fits(stage.c2.value, stage.c1.value)
+type Tenths = Int where 800 <= it <= 1_200
+type Middle = Int where 80 <= it <= 130
+
+// Any two of these parts make a stage either way round. This uses none of the server's arithmetic.
+test "each stage has the order with less error, and on a tie the smaller part is C1" (
+  values: List<Tenths>,
+  middle_percent: Middle,
+  wanted: StageCount?,
+) {
+  design = Design {
+    c1_nominal: units.Picofarads(middle_percent),
+    c2_nominal: 100,
+    tolerance: 99.99,
+    band: :within(99.99),
+  }
+
+  file = List.filled_by(values.size, at => "{at},{bags.picofarads(values[at])}").join("\n")
+  for stage in sort_into_bins(design, measurements.read_file(file), wanted).stages {
+    (c1, c2) = (stage.c1.value.units, stage.c2.value.units)
+    error = (100 * c1 - middle_percent * c2).abs() * c1
+    swapped = (100 * c2 - middle_percent * c1).abs() * c2
+    expect error < swapped or (error == swapped and c1 <= c2)
   }
 }
 

@@ -73,8 +73,11 @@ fn offset(design: Design, stage: Stage) -> i128 {
   i128(scale) * stage.c1.value.units - i128(middle) * stage.c2.value.units
 }
 
-// Puts two parts in the order with less error, of those that fit.
-pub fn in_best_order(design: Design, smaller: Part, larger: Part) -> Stage {
+// Puts two parts in the order with less error, of those that fit. On a tie, the smaller is C1.
+pub fn in_best_order(design: Design, a: Part, b: Part) -> Stage {
+  claim is_in_best_order(design, result)
+
+  (smaller, larger) = if a.value <= b.value { (a, b) } else { (b, a) }
   (rising, falling) = (Stage { c1: smaller, c2: larger }, Stage { c1: larger, c2: smaller })
   if not design.fits(smaller.value, larger.value) { return falling }
   if not design.fits(larger.value, smaller.value) { return rising }

@@ -437,13 +437,18 @@ test "the closest stages are built, as many as are wanted or possible" with scen
   })
 }
 
-test "the order with less error is used only if stages_wanted is given" with scenarios {
+test "the order with less error is used, with or without stages_wanted" with scenarios {
   with_server(() => {
     ann = sign_up("ann")
-    closest = post(ann, [("ratio_max", "1.03"), wanting(1)], "1,10000 2,10100")
-    expect pairs(closest) == [(2, 1)] and column(closest, "stages", "ratio") == "1.010000"
-    usual = post(ann, [("ratio_max", "1.03")], "1,10000 2,10100")
-    expect pairs(usual) == [(1, 2)] and column(usual, "stages", "ratio") == "0.990099"
+    wanted: (Text, Text) = ("stages_wanted", each("", "1"))
+    rising = post_within(ann, "1", [wanted], "1,10000 2,10100")
+    expect pairs(rising) == [(1, 2)] and column(rising, "stages", "ratio") == "0.990099"
+    falling = post(ann, [("ratio_max", "1.03"), wanted], "1,10000 2,10100")
+    expect pairs(falling) == [(2, 1)] and column(falling, "stages", "ratio") == "1.010000"
+
+    wide: List<(Text, Text)> = [("tolerance", "40"), ("ratio_min", "0.5"), ("ratio_max", "2")]
+    tied = post(ann, wide + [("c1_nominal", "15nF"), wanted], "1,20000 2,10000")
+    expect pairs(tied) == [(2, 1)] and column(tied, "stages", "ratio") == "0.500000"
   })
 }
 

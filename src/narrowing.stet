@@ -1,11 +1,11 @@
-// Searches for a number of stages whose largest error is as small as it can be. It isn't proved, so
-// pairing.stet checks its answer.
+// Searches for a number of stages whose largest error is as small as it can be. Only the order of
+// each stage's two parts is proved, so pairing.stet checks the rest of its answer.
 //
 // It's a binary search among the errors of all possible stages. Each step asks matching.stet
 // whether those with no more than some error are enough. There may be millions, so they're never
 // listed.
 import bitset { BitSet }
-import ./closeness { in_best_order, is_below_middle, is_closer }
+import ./closeness { in_best_order, is_below_middle, is_closer, is_in_best_order }
 import ./design { Design }
 import ./matching { Role }
 import ./pairing { Stage }
@@ -17,6 +17,8 @@ pub data Proposal { stages: List<Stage>, roles: List<Role>, closer_roles: List<R
 
 // The parts have to be sorted by value.
 pub fn propose(design: Design, parts: [Part], wanted: Size) -> Proposal {
+  claim every stage in result.stages { is_in_best_order(design, stage) }
+
   var runs = runs_of(design, parts)
   most = matching.largest(partners(parts.size, runs, runs.map(run => run.size)))
   var best = closest_pairs(design, parts, most.mates).first_items(wanted).list()
@@ -136,6 +138,8 @@ fn partners(part_count: Size, runs: [Run], counts: [Size]) -> List<BitSet> {
 
 // A matching's stages, from the least error to the most.
 fn closest_pairs(design: Design, parts: [Part], mates: [Size?]) -> List<Stage> {
+  claim every stage in result { is_in_best_order(design, stage) }
+
   var stages = List<Stage>()
   for at, mate in mates {
     if mate is some(later) and later > at {

@@ -4,7 +4,9 @@
 part proofs/pairing
 
 import bitset { BitSet }
-import ./closeness { all_beat, has_less_error, is_closer, is_in_best_order, is_worst_of }
+import ./closeness {
+  all_beat, has_less_error, in_best_order, is_closer, is_in_best_order, is_worst_of,
+}
 import ./design { Design, is_good_stage }
 import ./matching { Role }
 import ./narrowing
@@ -142,10 +144,7 @@ fn stages_of(design: Design, parts: [Part], mates: [Size?]) -> List<Stage> {
   var stages = List<Stage>()
   for at, mate in mates {
     if mate is some(later) and later > at {
-      (a, b) = (parts[at], parts[later])
-      stages.push(
-        if design.fits(a.value, b.value) { Stage { c1: a, c2: b } } else { Stage { c1: b, c2: a } }
-      )
+      stages.push(in_best_order(design, parts[at], parts[later]))
     }
   }
 
