@@ -891,3 +891,23 @@ test "two parts that fit either way round go in as they were designed" with scen
     expect pairs(made) == [(1, 2)] and column(made, "stages", "ratio") == "1.100000"
   })
 }
+
+test "a note on one line doesn't cost the parts whose lines end in empty cells" with scenarios {
+  with_server(() => {
+    made = post_lines(sign_up("ann"), [
+      "part,value,",
+      "1,10000,",
+      `"2","10010",""`,
+      "3,10020,bent lead",
+      "4;10400; ;",
+      "5,,10040",
+      "6,10000,,5",
+      "7;10000,",
+    ])
+
+    expect pairs(made) == [(1, 2)] and column(made, "leftovers", "part") == "4"
+    expect column(made, "set_aside", "part") == "3 5 6 7"
+    expect column(made, "set_aside", "reason")
+      == List.filled(4, Text(`"unreadable_value"`)).join(" ")
+  })
+}
