@@ -27,8 +27,13 @@ spec fn cells_in(marked_line: [u8]) -> List<List<u8>> {
   line = without_mark(marked_line)
   separator = separator_in(line)
   if not line.has('"') { return line.parts(separator) }
-  if csv.is_record(line, separator, max_cells) { return csv.cells_of(line, separator) }
+  if csv.is_record(line, separator, 100) { return csv.cells_of(line, separator) }
   [line]
+}
+
+// Whether there's a second cell, and nothing but spaces in any after it.
+spec fn has_one_value(cells: [List<u8>]) -> Bool {
+  2 <= cells.size <= 100 and every i in 2..cells.size { cells[i].trim() == "" }
 }
 
 spec fn is_blank(line: [u8]) -> Bool {
@@ -37,7 +42,9 @@ spec fn is_blank(line: [u8]) -> Bool {
 
 spec fn spells_header(line: [u8]) -> Bool {
   cells = cells_in(line.lower_ascii())
-  cells.size == 2 and first_cell_in(line.lower_ascii()) == "part" and cells[1].trim() == "value"
+  has_one_value(cells)
+    and first_cell_in(line.lower_ascii()) == "part"
+    and cells[1].trim() == "value"
 }
 
 // Every line is meant as a part, unless it's blank, or is a header with only blank lines above it.
@@ -84,7 +91,8 @@ spec fn says(line: [u8], reading: Reading) -> Bool {
     (reading.number == number) == (first_cell_in(line).parse_digits(10) == number)
   })
     and every value: Capacitance {
-      (reading.value == value) == (cells.size == 2 and spells_capacitance(cells[1].trim(), value))
+      (reading.value == value)
+        == (has_one_value(cells) and spells_capacitance(cells[1].trim(), value))
     }
 }
 

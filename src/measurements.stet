@@ -141,9 +141,9 @@ fn cells_of(marked_line: Str) -> Cells {
   spec cells = cells_in(marked_line)
   claim result.first == first_cell_in(marked_line)
   claim if result.second is some(second) {
-    cells.size == 2 and second == cells[1].trim()
+    has_one_value(cells) and second == cells[1].trim()
   } else {
-    cells.size != 2
+    not has_one_value(cells)
   }
 
   line = marked_line.trim_prefix(byte_order_mark)

@@ -66,6 +66,7 @@ type Ending = lf | cr_lf | cr
 type Separator = comma | semicolon | tab
 type Dress = plain | padded | quoted
 type Unit = pico | nano | micro
+type EmptyCells = List<Dress> where it.size <= 98
 
 data Written {
   number: PartNumber,
@@ -73,6 +74,7 @@ data Written {
   unit: Unit,
   separator: Separator,
   dress: Dress,
+  empty_cells: EmptyCells,
   follows_blank_line: Bool,
 }
 
@@ -85,10 +87,15 @@ fn Written.line(self) -> Text {
   }
 
   separator = [",", ";", "\t"][Int(@separator)]
-  match @dress {
-    :plain => "{@number}{separator}{value}"
-    :padded => " 00{@number} {separator} {value} "
-    :quoted => "\"{@number}\"{separator}\"{value}\""
+  number = if @dress is :padded { "00{@number}" } else { "{@number}" }
+  ([@dress.cell(number), @dress.cell(value)] + @empty_cells.map(it => it.cell(""))).join(separator)
+}
+
+fn Dress.cell(self, contents: Str) -> Text {
+  match self {
+    :plain => contents
+    :padded => " {contents} "
+    :quoted => "\"{contents}\""
   }
 }
 
