@@ -52,8 +52,11 @@ None.
 - A capacitance is at most 1 F, with a decimal point, and no sign or exponent. A unit may be in
   either case, and may leave out its F. A ratio or a target Q is from 0.000001 to 1,000,000.
 - The file is UTF-8, with any line ending. A line's two cells are separated by a comma, a semicolon
-  or a tab, and may be quoted. A line with a third cell is unreadable, since `7,100,5` may mean 100.5.
-  A line's part number is what's before its first separator, however damaged the rest is.
+  or a tab, whichever comes first in it, and may be quoted. A line's part number is what's before its
+  first separator, however damaged the rest is.
+- On a line of up to 100 cells, even the header, the cells after the second are ignored if they're
+  all empty or hold only spaces. Otherwise the value is unreadable, since `7,100,5` may mean 100.5.
+  A line of nothing but empty cells, such as `,,`, isn't blank, and is set aside.
 - Lines with an odd number of `"` pair off from the top. Each line after the first of a pair, up to
   and including the second, is inside quotes. It has no part number or value, and counts toward the
   5,000. Its explanation gives the line of the open quote. The first of a pair, and a last one with

@@ -85,7 +85,7 @@ of the batch that draws on it.
 
 | Form field | Value |
 |-|-|
-| `measurements` | The file: a part's number and its value on each line, with an optional header `part,value`. Optional with `from_batch` |
+| `measurements` | The file: a part's number and its value on each line, with an optional header `part,value`. Empty cells after those are ignored. Optional with `from_batch` |
 | `c1_nominal` | C1's nominal value |
 | `c2_nominal` | C2's, if it differs |
 | `tolerance` | How far a part may be from nominal, in percent, with up to 2 decimal places |
@@ -116,7 +116,7 @@ The reader has these limits:
 - Any other line's part number is read exactly from its first cell, however damaged the rest is.
 - Its value is read exactly from its second cell, if that's a plain decimal in pF, nF or µF, in
   whole tenths of a picofarad and at most 1 F. Any other value is unreadable. So is the value on a
-  line with broken quotes or a third cell, even an empty one.
+  line with broken quotes, over 100 cells, or anything but spaces in a cell after the second.
 
 **Proved of drawing on a batch:**
 - What's carried is just that batch's leftovers and its parts that were out of tolerance, with the

@@ -10,7 +10,7 @@ pub const max_lines = 5_000
 // The most that's kept of a line's text, in bytes.
 const max_excerpt = 80
 
-// A line with quotes and more cells than this isn't parsed, since each cell takes memory.
+// A line with more cells than this isn't parsed, since each cell takes memory.
 const max_cells = 100
 
 const byte_order_mark = "\u{feff}"
@@ -133,7 +133,7 @@ fn read_line(line: Int, text: Str, open_quote: Int?) -> Reading {
 
 fn read_number(cell: Str) -> PartNumber? { PartNumber.of(try cell.parse_digits(10)) }
 
-// There's no `second` if a third follows it, since that may be the decimals of "7,100,5".
+// There's no `second` if anything follows it, since that may be the decimals of "7,100,5".
 data Cells { first: Text, second: Text? }
 
 // A line that isn't valid CSV has no `second` either, but its first cell may still name the part.
@@ -148,24 +148,23 @@ fn cells_of(marked_line: Str) -> Cells {
 
   line = marked_line.trim_prefix(byte_order_mark)
   separator = separator_of(line)
-  (before, rest) = line.cut(separator)
-  first = unquoted(before.trim())
+  first = unquoted(line.cut(separator).0.trim())
+  row = split_cells(line, separator) else return Cells { first, second: none }
+  is_one_value = row.size >= 2 and row[2..].all(cell => cell.trim().is_empty())
+  Cells { first, second: if is_one_value { row[1].trim() } else { none } }
+}
+
+// Returns none if the line isn't valid CSV, or has too many cells.
+fn split_cells(line: Str, separator: csv.Separator) -> List<Text>? {
   if not line.has('"') {
-    proof parts_three(line, separator)
-
-    second = if rest is some(cell) and not cell.has(separator) {
-      some(Text(cell.trim()))
-    } else {
-      none
-    }
-
-    return Cells { first, second }
+    if line.split(separator).count() > max_cells { return none }
+    return line.split(separator).map(cell => Text(cell))
   }
 
   var reader = csv.reader_with_blank_lines(line, separator)
   reader.max_cells = max_cells
-  _ = reader.next() catch _ { return Cells { first, second: none } }
-  Cells { first, second: if reader.row is [_, cell] { cell.trim() } else { none } }
+  _ = reader.next() catch _ { return none }
+  reader.row
 }
 
 fn unquoted(cell: Str) -> Str {

@@ -186,3 +186,17 @@ test "lines inside quotes count toward the limit" {
   expect read_file(`"` + "\n1,1".repeat(4999) + `"`).size == 5000
   expect read_file(`"` + "\n1,1".repeat(5000) + `"`) fails TooManyLines {}
 }
+
+test "empty cells are ignored on a line of up to 100 cells, even the header" {
+  (separator, empty) = (each(",", ";", "\t"), each("", " ", `""`, `" "`))
+  padding = "{separator}{empty}".repeat(98)
+  (header, line) = ("part{separator}value{padding}", "7{separator}100{padding}")
+  expect read("{header}\n{line}") == [(2, 7, 1000)]
+  expect read("{header}{separator}\n{line}{separator}") == [(1, none, none), (2, 7, none)]
+}
+
+test "anything else after the value makes it unreadable" {
+  line = each("7,100,,5", "7,100,;", "7;100,", "7\t100\t,", `7,100,","`, `7,100,""""`, `7,100,"`)
+  expect read(line) == [(1, 7, none)]
+  expect read("part,value,note") == [(1, none, none)]
+}
