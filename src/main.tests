@@ -911,3 +911,19 @@ test "a note on one line doesn't cost the parts whose lines end in empty cells" 
       == List.filled(4, Text(`"unreadable_value"`)).join(" ")
   })
 }
+
+test "spaces that are hard to see don't cost a part, unless they're among its digits"
+    with scenarios {
+  with_server(() => {
+    (ann, space) = (sign_up("ann"), each("\u{a0}", "\u{2009}", "\u{202f}"))
+    lines =
+      [`1, "10000"`, `"2" ,10.01~nF`, "~3,10400~", "4,10~000"].map(it => it.replace("~", space))
+    made = post_lines(ann, lines, [("c1_nominal", "10{space}nF")])
+    expect made.status() == 201
+    expect pairs(made) == [(1, 2)] and column(made, "stages", "ratio") == "0.999001"
+    expect column(made, "leftovers", "part") == "3" and column(made, "set_aside", "part") == "4"
+    expect made.text_at("set_aside.0.reason") == "unreadable_value"
+    expect made.text_at("set_aside.0.text") == lines[3]
+      and sheet_of(ann, made)[4].contains(lines[3])
+  })
+}
