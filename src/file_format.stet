@@ -16,18 +16,32 @@ spec fn separator_in(line: [u8]) -> u8 {
 
 // Nothing after the first separator counts, so damage there can't hide which part a line is for.
 spec fn first_cell_in(marked_line: [u8]) -> [u8] {
-  line = without_mark(marked_line)
+  line = plainly_spaced(without_mark(marked_line))
   cell = line.cut(separator_in(line)).0.trim()
   is_quoted = cell.size >= 2 and cell[0] == '"' and cell[cell.size - 1] == '"'
   if is_quoted { cell[1..cell.size - 1].trim() } else { cell }
 }
 
+// A tab is a space, unless it's the separator.
+spec fn without_spaces(piece: [u8], separator: u8) -> [u8] {
+  if separator == '\t' { piece.trim_chars(" ") } else { piece.trim_chars(ascii_set(" \t")) }
+}
+
+// Rejoins a line that was split at its quotes, without the spaces that are just outside them.
+spec fn tightened(pieces: [List<u8>], separator: u8) -> [u8] {
+  last = pieces.last() else return []
+  piece = if pieces.size % 2 == 1 { without_spaces(last, separator) } else { last }
+  if pieces.size == 1 { return piece }
+  tightened(pieces[..pieces.size - 1], separator) + ['"'] + piece
+}
+
 // What quotes mean is up to the library's definition of CSV. A line that breaks it is all one cell.
 spec fn cells_in(marked_line: [u8]) -> List<List<u8>> {
-  line = without_mark(marked_line)
+  line = plainly_spaced(without_mark(marked_line))
   separator = separator_in(line)
   if not line.has('"') { return line.parts(separator) }
-  if csv.is_record(line, separator, 100) { return csv.cells_of(line, separator) }
+  record = tightened(line.parts('"'), separator)
+  if csv.is_record(record, separator, 100) { return csv.cells_of(record, separator) }
   [line]
 }
 

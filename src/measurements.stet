@@ -3,7 +3,7 @@
 part file_format
 
 import csv
-import ./units { Capacitance, spells_capacitance }
+import ./units { Capacitance, plainly_spaced, spells_capacitance }
 
 pub const max_lines = 5_000
 

@@ -64,7 +64,11 @@ test "every line that isn't blank is a reading" (lines: List<List<u8>>) {
 
 type Ending = lf | cr_lf | cr
 type Separator = comma | semicolon | tab
-type Dress = plain | padded | quoted
+type Space = plain | no_break | thin | narrow_no_break
+
+// How a cell is written. If it isn't quoted, its inner and outer spaces are side by side.
+data Dress { is_quoted: Bool, inner: (List<Space>, List<Space>), outer: (List<Space>, List<Space>) }
+
 type Unit = pico | nano | micro
 type EmptyCells = List<Dress> where it.size <= 98
 
@@ -73,30 +77,35 @@ data Written {
   value: Capacitance,
   unit: Unit,
   separator: Separator,
-  dress: Dress,
+  has_zeros: Bool,
+  dress: (Dress, Dress),
+  before_unit: List<Space>,
   empty_cells: EmptyCells,
   follows_blank_line: Bool,
 }
 
 fn Written.line(self) -> Text {
-  tenths = @value.units
+  (tenths, gap) = (@value.units, spaces(@before_unit))
   value = match @unit {
     :pico => "{tenths / 10}.{tenths % 10}"
-    :nano => "{tenths / 10_000}.{(tenths % 10_000).zero_pad(4)}nF"
-    :micro => "{tenths / 10_000_000}.{(tenths % 10_000_000).zero_pad(7)} \u{b5}F"
+    :nano => "{tenths / 10_000}.{(tenths % 10_000).zero_pad(4)}{gap}nF"
+    :micro => "{tenths / 10_000_000}.{(tenths % 10_000_000).zero_pad(7)}{gap}\u{b5}F"
   }
 
-  separator = [",", ";", "\t"][Int(@separator)]
-  number = if @dress is :padded { "00{@number}" } else { "{@number}" }
-  ([@dress.cell(number), @dress.cell(value)] + @empty_cells.map(it => it.cell(""))).join(separator)
+  number = if @has_zeros { "00{@number}" } else { "{@number}" }
+  cells = [@dress.0.cell(number), @dress.1.cell(value)] + @empty_cells.map(it => it.cell(""))
+  cells.join([",", ";", "\t"][Int(@separator)])
 }
 
 fn Dress.cell(self, contents: Str) -> Text {
-  match self {
-    :plain => contents
-    :padded => " {contents} "
-    :quoted => "\"{contents}\""
-  }
+  quote = if @is_quoted { `"` } else { "" }
+  (before, after) =
+    (spaces(@outer.0) + quote + spaces(@inner.0), spaces(@inner.1) + quote + spaces(@outer.1))
+  before + contents + after
+}
+
+fn spaces(kinds: [Space]) -> Text {
+  kinds.map(kind => Text([" ", "\u{a0}", "\u{2009}", "\u{202f}"][Int(kind)])).join("")
 }
 
 test "each line gives the number and the value that were written on it" (

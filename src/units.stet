@@ -45,6 +45,11 @@ spec fn multiplies_to(number: [u8], factor: Int, product: Int) -> Bool {
     and value_of_digits(digits, 10) * factor == product * pow10(fraction.size)
 }
 
+// No-break and thin spaces count as spaces.
+pub spec fn plainly_spaced(text: [u8]) -> [u8] {
+  text.replace("\u{a0}", " ").replace("\u{2009}", " ").replace("\u{202f}", " ")
+}
+
 // Whether `text` is a number and then a unit, which together are exactly `value`.
 pub spec fn spells_capacitance(text: [u8], value: Capacitance) -> Bool {
   end = text.skip(0, number_characters)

@@ -137,3 +137,13 @@ test "with from_batch, the file may be missing, blank or empty" {
   expect refusal([source, ("measurements", "1,1000")], []) == "400 measurements"
   expect refusal([("from_batch", "")], []) == "400 measurements"
 }
+
+test "any kind of space may be around a nominal value and before its unit, but not in its digits" {
+  (field, space) = (each("c1_nominal", "c2_nominal"), each(" ", "\u{a0}", "\u{2009}", "\u{202f}"))
+  plain = upload_with([(field, "22nF")]).design
+  spaced = each("~22nF", "22~nF", "22nF~", "~ 22000 ~").replace("~", space)
+  expect upload_with([(field, spaced)]).design == plain
+  expect refusal([(field, "22{space}000")]) == "400 {field}"
+  expect upload_with([("c2_nominal", space)]).design == upload_with([]).design
+  expect refusal([("c1_nominal", space)]) == "400 c1_nominal"
+}
