@@ -57,6 +57,9 @@ None.
 - On a line of up to 100 cells, even the header, the cells after the second are ignored if they're
   all empty or hold only spaces. Otherwise the value is unreadable, since `7,100,5` may mean 100.5.
   A line of nothing but empty cells, such as `,,`, isn't blank, and is set aside.
+- Spaces are ignored around a cell's contents, inside or outside its quotes, and before a unit.
+  U+00A0, U+2009 and U+202F count as spaces in the file and in both nominal values, so a nominal
+  value of nothing else is blank. In other fields they don't. A tab counts unless it's the separator.
 - Lines with an odd number of `"` pair off from the top. Each line after the first of a pair, up to
   and including the second, is inside quotes. It has no part number or value, and counts toward the
   5,000. Its explanation gives the line of the open quote. The first of a pair, and a last one with

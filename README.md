@@ -117,6 +117,8 @@ The reader has these limits:
 - Its value is read exactly from its second cell, if that's a plain decimal in pF, nF or µF, in
   whole tenths of a picofarad and at most 1 F. Any other value is unreadable. So is the value on a
   line with broken quotes, over 100 cells, or anything but spaces in a cell after the second.
+- Spaces around a cell's contents, outside its quotes or before a unit change nothing. U+00A0, U+2009
+  and U+202F count as spaces.
 
 **Proved of drawing on a batch:**
 - What's carried is just that batch's leftovers and its parts that were out of tolerance, with the

@@ -146,7 +146,7 @@ fn cells_of(marked_line: Str) -> Cells {
     not has_one_value(cells)
   }
 
-  line = marked_line.trim_prefix(byte_order_mark)
+  line = units.with_plain_spaces(marked_line.trim_prefix(byte_order_mark))
   separator = separator_of(line)
   first = unquoted(line.cut(separator).0.trim())
   row = split_cells(line, separator) else return Cells { first, second: none }
@@ -161,10 +161,30 @@ fn split_cells(line: Str, separator: csv.Separator) -> List<Text>? {
     return line.split(separator).map(cell => Text(cell))
   }
 
-  var reader = csv.reader_with_blank_lines(line, separator)
+  record = trim_outside_quotes(line, separator)
+  var reader = csv.reader_with_blank_lines(record, separator)
   reader.max_cells = max_cells
   _ = reader.next() catch _ { return none }
   reader.row
+}
+
+// `csv.repair` could do this, but its claims don't say enough to prove what the cells are.
+fn trim_outside_quotes(line: Str, separator: csv.Separator) -> Text {
+  spec pieces = line.bytes.parts('"')
+  claim result == tightened(pieces, separator)
+
+  spaces = if separator == '\t' { ascii_set(" ") } else { ascii_set(" \t") }
+  var trimmed = "", at = 0
+  for piece in line.split('"') {
+    invariant 0 <= at <= pieces.size and _rest.remaining() == pieces[at..]
+    invariant trimmed == tightened(pieces[..at], separator)
+
+    if at > 0 { trimmed.push('"') }
+    trimmed.add(if at % 2 == 0 { piece.trim_chars(spaces) } else { piece })
+    at += 1
+  }
+
+  trimmed
 }
 
 fn unquoted(cell: Str) -> Str {

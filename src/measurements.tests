@@ -209,3 +209,16 @@ test "anything else after the value makes it unreadable" {
   expect read(line) == [(1, 7, none)]
   expect read("part,value,note") == [(1, none, none)]
 }
+
+test "a space among a number's digits makes it unreadable, and the text keeps it" {
+  space = each(" ", "\u{a0}", "\u{2009}", "\u{202f}")
+  line = each("1~0,10~0", `"1~0","10~0"`, `"1"~"0","10"~"0"`, `1~"0",10~"0"`).replace("~", space)
+  expect read(line) == [(1, none, none)] and read_file(line)[0].text == line
+}
+
+test "a tab outside quotes is a space, unless it's the separator" {
+  expect read(each("7,\t\"100\"\t", "7\t \"100\" \t")) == [(1, 7, 1000)]
+  expect read("7\t\t\"100\"") == [(1, 7, none)]
+}
+
+expect read("\u{a0}\"Part\" ,\u{2009}\"value\u{202f}\" , \n7,100") == [(2, 7, 1000)]

@@ -57,6 +57,13 @@ pub spec fn spells_capacitance(text: [u8], value: Capacitance) -> Bool {
     and multiplies_to(text[..end], tenths, value.units)
 }
 
+// Spreadsheets and meters put these spaces before a unit, and they look like plain ones.
+pub fn with_plain_spaces(text: Str) -> Text {
+  claim result == plainly_spaced(text)
+
+  text.replace("\u{a0}", " ").replace("\u{2009}", " ").replace("\u{202f}", " ")
+}
+
 // Reads "10020.5", "10.0205 nF" or "0.01u". Without a unit, the number is in picofarads. Returns
 // none for anything else, and for a value that isn't a whole number of tenths of a picofarad.
 pub fn read_capacitance(text: Str) -> Capacitance? {

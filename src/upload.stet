@@ -82,13 +82,8 @@ fn refuse_unknown_fields(form: multipart.Form, needs_file: Bool) {
 }
 
 fn read_design(fields: multipart.Fields) -> Design {
-  c1_nominal = nominal(fields, "c1_nominal")
-  c2_nominal = if sent(fields, "c2_nominal") is none {
-    c1_nominal
-  } else {
-    nominal(fields, "c2_nominal")
-  }
-
+  c1_nominal = nominal(fields, "c1_nominal") else fail invalid("c1_nominal", "is needed")
+  c2_nominal = nominal(fields, "c2_nominal") else c1_nominal
   tolerance = percent(fields, "tolerance")
   Design { c1_nominal, c2_nominal, tolerance, band: read_band(fields, c1_nominal, c2_nominal) }
 }
@@ -132,8 +127,12 @@ fn read_measurements(form: multipart.Form, needs_file: Bool) -> List<Reading> {
   readings
 }
 
-fn nominal(fields: multipart.Fields, name: Str) -> Capacitance {
-  if units.read_capacitance(required(fields, name)) is some(value) and value > 0 { return value }
+// Returns none if the field is missing or blank.
+fn nominal(fields: multipart.Fields, name: Str) -> Capacitance? {
+  spaced = units.with_plain_spaces(try fields.get(name))
+  text = spaced.trim()
+  if text.is_empty() { return none }
+  if units.read_capacitance(text) is some(value) and value > 0 { return value }
   fail invalid(
     name,
     "must be a capacitance such as 10nF, in whole tenths of a picofarad and above 0",
