@@ -927,3 +927,21 @@ test "spaces that are hard to see don't cost a part, unless they're among its di
       and sheet_of(ann, made)[4].contains(lines[3])
   })
 }
+
+test "a `next` outlasts its batch, and sending back the last page's null is refused"
+    with scenarios {
+  with_server(() => {
+    ann = sign_up("ann")
+    made = ["a", "b", "c"].map(name => send(ann, form_of(name)))
+    first = ann.get("/batches?limit=2")
+    expect column(first, "batches", "name") == `"c" "b"`
+    for blank in ["", "%20"] {
+      expect ann.get("/batches?limit=2&from={blank}").body == first.body
+    }
+
+    expect ann.delete(path_of(made[1])).status() == 204
+    last = ann.get("/batches?limit=2&from={first.text_at("next")}")
+    expect column(last, "batches", "name") == `"a"` and last.json_at("next") == "null"
+    for bad in ["null", "zz"] { expect is_bad_field(ann.get("/batches?from={bad}"), "from") }
+  })
+}
