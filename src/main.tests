@@ -945,3 +945,24 @@ test "a `next` outlasts its batch, and sending back the last page's null is refu
     for bad in ["null", "zz"] { expect is_bad_field(ann.get("/batches?from={bad}"), "from") }
   })
 }
+
+type Slip = other_text(Text) | cut_short(u8) | added_to(Text) | in_quotes | batch_id
+
+test "a `from` that isn't a whole `next` is refused, and never starts the list again" (slip: Slip)
+    with scenarios {
+  with_server(() => {
+    ann = sign_up("ann")
+    made = ["a", "b"].map(name => send(ann, form_of(name, "1,10nF")))
+    next = ann.get("/batches?limit=1").text_at("next")
+    sent = match slip {
+      :other_text(text) => text + "x"
+      :cut_short(size) => Text(next.first_bytes(1 + size % (next.size - 1)))
+      :added_to(text) => next + text + "A"
+      :in_quotes => "\"{next}\""
+      :batch_id => made[1].text_at("id")
+    }
+
+    expect is_bad_field(ann.get("/batches?from={sent.percent_encode()}"), "from")
+    expect column(ann.get("/batches?from={next}"), "batches", "name") == `"a"`
+  })
+}
