@@ -75,7 +75,7 @@ of the batch that draws on it.
 | Route | What it does |
 |-|-|
 | `POST /batches` | Takes the form below, and returns the batch with its `id`, `stages`, `leftovers` and `set_aside` |
-| `GET /batches` | Lists your batches, newest first. Takes `limit` (up to 100), and `from`, which is the last page's `next` |
+| `GET /batches` | Lists your batches, newest first. Takes `limit` (up to 100), and `from`, which is the previous page's `next`. That's null on the last page, and `from=null` gets 400 |
 | `GET /batches/:id` | Returns a batch |
 | `GET /batches/:id/sheet.csv` | Downloads its sheet |
 | `DELETE /batches/:id` | Deletes it, unless another batch draws on it |
@@ -174,16 +174,16 @@ a cell, so that a spreadsheet won't run or convert it.
 **Only tested:**
 - That the search always passes its checks, against trying every way and another implementation.
 - That a valid upload is accepted, splitting the form into fields, reading the design,
-  `stages_wanted` and `from_batch` from them, keeping the name and the target Q, and the excerpt of a
-  line's text.
+  `stages_wanted` and `from_batch` from them, spaces in a nominal value, keeping the name and the
+  target Q, and the excerpt of a line's text.
 - That the band that's kept is the one in the form, and which bands are refused.
 - That a design that an earlier release saved is read with the same band, and a batch with the same
   sheet.
 - That the routes pass the caller's own upload, batch and chain to the proved code, and that the
   data is written out as JSON. Random bags and chains go through the whole server, and are checked as
   a builder would.
-- The order of the stages and of the other lists, which reason is given if several apply, and the
-  entries in the list of batches.
+- The order of the stages and of the other lists, which reason is given if several apply, the entries
+  in the list of batches, and which values of `from` are refused.
 - The id in a 409, and that the checks on chains hold for requests at once and after a crash.
 - That listing, uploading, drawing on and deleting give away nothing about others' batches.
 - That a batch is only removed when its owner asks, and survives crashes and disk faults.

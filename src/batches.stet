@@ -1,4 +1,5 @@
 // The routes for each builder's batches.
+import codec
 import multipart
 import server/http { Created, Reply, Request, Response, SignedIn }
 import server/private_rows { Private }
@@ -54,7 +55,15 @@ fn sort(sent: Upload, stock: Stock) -> Bins {
 }
 
 type PageSize = Int where 1 <= it <= 100
-data Wanted is http.Query { from: Text = "", limit: PageSize = 50 }
+type Cursor = Text where it.is_blank() or is_next(it), "must be the `next` of an earlier page"
+data Wanted is http.Query { from: Cursor = "", limit: PageSize = 50 }
+
+// The store starts again from the first page if it's given anything but one of its cursors, and has
+// no way to ask. Each is four bytes of its own and then a batch's id, in base64.
+fn is_next(text: Str) -> Bool {
+  decoded = codec.from_base64_exact(text, codec.base64_url_safe) else return false
+  decoded.size == 4 + 32 and decoded[4..].all(c => c is '0'..='9' | 'a'..='f')
+}
 
 // Ids rise with time, so this lists the newest first.
 fn list(caller: SignedIn<Text>, request: Request, wanted: Wanted) -> BatchList {
