@@ -96,6 +96,27 @@ fn check_widest_percentage(api: web.Client) {
   }
 }
 
+// Nearly 1 MiB of lines with 100 cells each, and then of single lines with far more.
+fn check_widest_lines(api: web.Client) {
+  design: List<multipart.Part> = [
+    :field("c1_nominal", "10nF"),
+    :field("tolerance", "5"),
+    :field("ratio_tolerance", "1"),
+  ]
+
+  padding = `, ""`.repeat(28) + ",".repeat(70)
+  bag = List.filled_by(part_count, i => "{i + 1}, \"10\u{a0}nF\"{padding}\n").join("")
+  made = upload(api, design + [:file("measurements", "bag.csv", "text/csv", bag)])
+  if made.stages.size != part_count / 2 { panic("a wide line wasn't read") }
+
+  for cell in [",", `,""`, ",\u{a0}"] {
+    file = "1,10nF\n2,10nF" + cell.repeat(1_000_000 / cell.size)
+    if upload(api, design + [:file("measurements", "bag.csv", "text/csv", file)]).stages.size > 0 {
+      panic("a line of over 100 cells was read")
+    }
+  }
+}
+
 fn main() {
   url = settings.url("URL") else panic("URL isn't set")
   var api = web.Client { site: web.site(url) }, server = start()
@@ -120,5 +141,6 @@ fn main() {
   if not rows.all(row => row[0] == "assigned") { panic("a stage wasn't built") }
   check_chain(api)
   check_widest_percentage(api)
+  check_widest_lines(api)
   if exec.stop(server, :term, 10s) is not :exited(0) { panic("the server didn't stop cleanly") }
 }
