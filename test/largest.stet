@@ -119,7 +119,9 @@ fn check_widest_lines(api: web.Client) {
 
 fn main() {
   url = settings.url("URL") else panic("URL isn't set")
-  var api = web.Client { site: web.site(url) }, server = start()
+
+  // A development build can take over 10 s, the default, for the spread bag on a busy machine.
+  var api = web.Client { site: web.site(url), timeout: 60s }, server = start()
   login = Login { name: "ann", password: "a long password" }
   token = api.post_json<Joined>("/join", json.encode(login)).token
   api.auth = web.bearer_from_secret(copy token, url)
