@@ -54,6 +54,7 @@ pub fn read_file(file: [u8]) -> List<Reading> {
     invariant readings.map(reading => reading.line)
       == range_list(1, line_number + 1).filter(n => is_part_line(lines, n))
 
+    // Each reading so far is right, and `open_quote` is the one for the next line.
     invariant every reading in readings { is_reading_of(reading, lines) }
     invariant odd_lines_left == odd_count(lines) - odd_count(lines[..line_number])
     invariant is_open_quote_for(open_quote, lines, line_number + 1)
@@ -91,17 +92,11 @@ fn has_odd_quotes(line: Str) -> Bool {
 }
 
 fn count_odd_lines(text: Str) -> Int {
-  spec lines = text.bytes.parts('\n')
-  claim result == odd_count(lines)
+  claim result == odd_count(text.bytes.parts('\n'))
 
   var count = 0
-  spec var done = 0
   for line in text.split('\n') {
-    invariant 0 <= done <= lines.size and _rest.remaining() == lines[done..]
-    invariant count == odd_count(lines[..done])
-
     if has_odd_quotes(line) { count += 1 }
-    spec done += 1
   }
 
   count
@@ -177,8 +172,8 @@ fn trim_outside_quotes(line: Str, separator: csv.Separator) -> Text {
   var trimmed = "", at = 0
   for piece in line.split('"') {
     invariant 0 <= at <= pieces.size and _rest.remaining() == pieces[at..]
-    invariant trimmed == tightened(pieces[..at], separator)
 
+    // Every other piece is outside the quotes, starting with the first.
     if at > 0 { trimmed.push('"') }
     trimmed.add(if at % 2 == 0 { piece.trim_chars(spaces) } else { piece })
     at += 1

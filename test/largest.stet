@@ -96,24 +96,24 @@ fn check_widest_percentage(api: web.Client) {
   }
 }
 
-// Nearly 1 MiB of lines with 100 cells each, and then of single lines with far more.
-fn check_widest_lines(api: web.Client) {
-  design: List<multipart.Part> = [
+fn stage_count(api: web.Client, file: Str) -> Int {
+  upload(api, [
     :field("c1_nominal", "10nF"),
     :field("tolerance", "5"),
     :field("ratio_tolerance", "1"),
-  ]
+    :file("measurements", "bag.csv", "text/csv", file),
+  ]).stages.size
+}
 
+// Nearly 1 MiB of lines with 100 cells each, and then of single lines with far more.
+fn check_widest_lines(api: web.Client) {
   padding = `, ""`.repeat(28) + ",".repeat(70)
   bag = List.filled_by(part_count, i => "{i + 1}, \"10\u{a0}nF\"{padding}\n").join("")
-  made = upload(api, design + [:file("measurements", "bag.csv", "text/csv", bag)])
-  if made.stages.size != part_count / 2 { panic("a wide line wasn't read") }
+  if stage_count(api, bag) != part_count / 2 { panic("a wide line wasn't read") }
 
   for cell in [",", `,""`, ",\u{a0}"] {
     file = "1,10nF\n2,10nF" + cell.repeat(1_000_000 / cell.size)
-    if upload(api, design + [:file("measurements", "bag.csv", "text/csv", file)]).stages.size > 0 {
-      panic("a line of over 100 cells was read")
-    }
+    if stage_count(api, file) > 0 { panic("a line of over 100 cells was read") }
   }
 }
 
