@@ -79,4 +79,5 @@ None.
 - Someone else's batch gets 404.
 - A `from` that's blank gives the first page, and a `next` still works after its batch is deleted.
   Anything that hasn't the form of a `next`, such as `null` or a batch's id, gets a 400 that names
-  `from`. One that has the form but wasn't given to me, such as another builder's, gives the first page.
+  `from`. One that has the form but wasn't given to me, such as another builder's, gives the first
+  page.

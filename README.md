@@ -117,8 +117,8 @@ The reader has these limits:
 - Its value is read exactly from its second cell, if that's a plain decimal in pF, nF or µF, in
   whole tenths of a picofarad and at most 1 F. Any other value is unreadable. So is the value on a
   line with broken quotes, over 100 cells, or anything but spaces in a cell after the second.
-- Spaces around a cell's contents, outside its quotes or before a unit change nothing. U+00A0, U+2009
-  and U+202F count as spaces.
+- A cell is read without the spaces around its contents, outside its quotes or before a unit. U+00A0,
+  U+2009 and U+202F count as spaces.
 
 **Proved of drawing on a batch:**
 - What's carried is just that batch's leftovers and its parts that were out of tolerance, with the
@@ -134,7 +134,7 @@ The reader has these limits:
 - The tests of tolerance and of the band, and comparisons of errors, are exact, with no rounding,
   whichever way the band is given.
 - No stage would have less error with its two parts swapped, if they fit that way, and on a tie the
-  smaller part is C1. A batch that an earlier release saved keeps the order that it had.
+  smaller part is C1. That needn't be so in a batch that an earlier release saved.
 - No stage's ratio is below 0.000001 or above 1,000,000. With `ratio_tolerance`, two parts at
   exactly their nominal values always pass the test of the band.
 - The batch has passed the three checks below, for the design that's saved with it.
@@ -156,8 +156,8 @@ failed that, the server would refuse to start.
 - Just the carried parts are marked.
 - The JSON has the band that was saved: the two ends or the percentage, and never both.
 
-The sheet's column headings and the wording of each reason aren't proved. The sheet may add a `'` to
-a cell, so that a spreadsheet won't run or convert it.
+The sheet's column headings and the wording of each reason, including the open quote's line, aren't
+proved. The sheet may add a `'` to a cell, so that a spreadsheet won't run or convert it.
 
 **Proved of who may do what,** trusting sign-in and the store:
 - No route edits a saved batch, and only its owner adds or removes it.
