@@ -24,60 +24,57 @@ None.
 11. A batch has one band, from `ratio_tolerance` or from the two ends, and its JSON shows the one
     that I gave.
 12. No new stage would have less error with its two parts swapped, if they fit that way. On a tie,
-    the smaller part is C1. A batch that an earlier release saved keeps its order.
+    the smaller part is C1.
 
 ## Other rules
-- A design is C1's and C2's nominal values, a tolerance and a band. A part may take either position
-  whose tolerance it meets, and is out of tolerance only if it meets neither.
-- With `ratio_tolerance`, the band's middle is C1's nominal value divided by C2's, and it reaches
-  that percentage of the middle each way. The field is written as `tolerance` is, so `1%` is 1.
-- A 400 names `ratio_tolerance` if it comes with `ratio_min` or `ratio_max`, whatever they hold, or
-  if an exact end of its band is below 0.000001 or above 1,000,000. With none of the three, it names
-  `ratio_min`.
-- Without `stages_wanted`, any assignment with the most stages may be chosen, however far it is from
-  the band's middle.
-- With it, only the largest error is made as small as it can be. The field is digits alone, so `4.0`
-  and `+4` get 400.
-- Stages are numbered from 1, in order of their smaller value. Among leftovers and parts set aside,
-  carried parts come first, by number, and then the rest in the file's order.
-- If a part number is on two lines, all of them are set aside, even if they agree. A line whose
+
+### Numbers
+- A part number is a whole number from 0 to 999,999,999, and 007 is 7. It and `stages_wanted` are
+  digits alone, so `4.0` and `+4` won't do.
+- A capacitance takes a decimal point, and no sign or exponent. Its unit may be in either case, and
+  may leave out its F.
+- A percentage is from 0 to 99.99, and may end in `%`. A ratio or a target Q is from 0.000001 to
+  1,000,000.
+
+### The file
+- Any line ending will do, and a byte-order mark at the start of a line is ignored.
+- The header is skipped only if it's the first line that isn't blank. Any other header is set aside,
+  and so is a line of nothing but empty cells, such as `,,`.
+- A line's cells, even the header's, are separated by a comma, a semicolon or a tab, whichever comes
+  first in it, and may be quoted. A tab that isn't the separator counts as a space.
+- No-break and thin spaces count as spaces in both nominal values, as they do in the file, so a
+  nominal value of nothing else is blank. In other fields they don't.
+
+### Sorting the parts
+- A part may take either position whose tolerance it meets, and is out of tolerance only if it meets
+  neither. A value at either end of the tolerance is inside it.
+- If a part number is on two lines, or on a line and a carried part, all of them are set aside, even
+  if they agree. None is carried any further, so that number is free in the next batch. A line whose
   number can't be read, such as `7 1040`, isn't a repeat, so another line's part 7 is still used.
-- A line with a carried part's number is a repeat too. Neither is carried any further, so that number
-  is free in the next batch. A carried part that's set aside has empty text.
-- Deleting the last batch of a chain frees the parts in its stages. Batches that aren't in one chain
-  know nothing of each other's numbers.
-- A reading that's finer than a tenth of a picofarad is set aside, and never rounded.
-- A value at either end of the tolerance is inside it. The tolerance is from 0 to 99.99%.
-- A part number is a whole number from 0 to 999,999,999, and 007 is 7.
-- A capacitance is at most 1 F, with a decimal point, and no sign or exponent. A unit may be in
-  either case, and may leave out its F. A ratio or a target Q is from 0.000001 to 1,000,000.
-- The file is UTF-8, with any line ending. A line's two cells are separated by a comma, a semicolon
-  or a tab, whichever comes first in it, and may be quoted. A line's part number is what's before its
-  first separator, however damaged the rest is.
-- On a line of up to 100 cells, even the header, the cells after the second are ignored if they're
-  all empty or hold only spaces. Otherwise the value is unreadable, since `7,100,5` may mean 100.5.
-  A line of nothing but empty cells, such as `,,`, isn't blank, and is set aside.
-- Spaces are ignored around a cell's contents, inside or outside its quotes, and before a unit.
-  U+00A0, U+2009 and U+202F count as spaces in the file and in both nominal values, so a nominal
-  value of nothing else is blank. In other fields they don't. A tab counts unless it's the separator.
-- Lines with an odd number of `"` pair off from the top. Each line after the first of a pair, up to
-  and including the second, is inside quotes. It has no part number or value, and counts toward the
-  5,000. Its explanation gives the line of the open quote. The first of a pair, and a last one with
-  no partner, are read by themselves.
-- Only blank lines are skipped, and `part,value` if it's the first line that isn't blank. Any other
-  header is set aside. A byte-order mark at the start of a line is ignored.
-- A line that's set aside gets one reason, the first of `inside_quotes`, `unreadable_number`,
+- What's set aside gets one reason, the first of `inside_quotes`, `unreadable_number`,
   `unreadable_value`, `already_used`, `repeated_number` and `out_of_tolerance` that applies. The
-  first 80 bytes of its text are kept, with U+FFFD in place of control characters and of bytes that
-  aren't UTF-8.
-- An upload is refused with 400 if it has no parts, a bad field, an unknown field or a name of over
-  200 characters. It gets 413 if it's too large, and 409 at the quota. A blank field counts as missing.
-- With `from_batch`, a bad field or file is refused first, then an unknown batch (404), then too few
-  or too many parts in all (400 or 413), and then a batch that's already drawn on (409).
+  explanation of `inside_quotes` gives the line where the quotes open.
+- A line that's set aside keeps the first 80 bytes of its text, with U+FFFD in place of control
+  characters and of bytes that aren't UTF-8. A carried part's text is empty.
+- Without `stages_wanted`, any assignment with the most stages may be chosen, however far it is from
+  the band's middle. With it, only the largest error counts.
+- Stages are in order of their smaller value. Among leftovers and parts set aside, carried parts come
+  first, by number, and then the rest in the file's order.
 - A batch with no stages is still saved, so that its reasons can be read.
+
+### Requests
+- A refused upload gets the first of these that applies. A blank field counts as missing, and a line
+  that's set aside counts as a part.
+  1. 400, naming the field, if one is missing, bad or unknown, or the name has over 200 characters.
+     It names `ratio_tolerance` if that comes with `ratio_min` or `ratio_max`, whatever they hold, or
+     if an exact end of its band is out of range. With none of the three, it names `ratio_min`.
+  2. 413 if the file alone has too many parts, or 400 if it has none and there's no `from_batch`.
+  3. 404 if `from_batch` is unknown.
+  4. 400 or 413 if the file's parts and the carried ones together are too few or too many.
+  5. 409 if that batch is already drawn on, or the builder is at the quota.
+- A request that's too large gets 413, and someone else's batch gets 404 on every route.
 - For a day after an upload, any other with the same `idempotency-key` saves nothing, and gets 409.
-- Someone else's batch gets 404.
-- A `from` that's blank gives the first page, and a `next` still works after its batch is deleted.
-  Anything that hasn't the form of a `next`, such as `null` or a batch's id, gets a 400 that names
-  `from`. One that has the form but wasn't given to me, such as another builder's, gives the first
-  page.
+- Deleting the last batch of a chain frees the parts in its stages.
+- A `next` still works after its batch is deleted. A `from` that's blank gives the first page, and so
+  does a `next` that wasn't given to me, such as another builder's. Anything without the form of a
+  `next`, such as a batch's id, gets a 400 that names `from`.
