@@ -8,6 +8,7 @@ import server/request_search
 import server/scenarios { Reply, TestClient, anonymous, as_user, day, kill, start, wait }
 import server/two_worlds
 import ./bags { Bag }
+import ./forms
 
 fn with_server(scenario: fn()) { scenarios.run(main, scenario) }
 
@@ -364,19 +365,7 @@ fn post(client: TestClient, changes: [(Text, Text)], lines: Str? = none) -> Repl
 }
 
 fn post_fields(client: TestClient, fields: [(Text, Text)], lines: Str?) -> Reply {
-  post_form(client, fields, lines.map(it => it.replace(" ", "\n")))
-}
-
-// A later field replaces an earlier one with its name.
-fn post_form(client: TestClient, fields: [(Text, Text)], file: Text?) -> Reply {
-  by_name = Map.of_pairs(fields)
-  var parts = List<multipart.Part>()
-  for name, value in by_name { parts.push(:field(name, value)) }
-  if file is some(content) {
-    parts.push(:file("measurements", "bag.csv", "text/csv", content))
-  }
-
-  send(client, multipart.encode(parts))
+  send(client, forms.encode(fields, lines.map(it => it.replace(" ", "\n"))))
 }
 
 fn wanting(count: Int) -> (Text, Text) { ("stages_wanted", "{count}") }
@@ -831,7 +820,7 @@ fn post_lines(client: TestClient, lines: [Text], changes: [(Text, Text)] = []) -
     ("tolerance", "5"),
     ("ratio_tolerance", "1"),
   ]
-  post_form(client, design + changes, lines.join("\n"))
+  send(client, forms.encode(design + changes, lines.join("\n")))
 }
 
 const noted_bag: List<Text> = ["1,10000", `5,OL,"old reading:`, "2,10010", `scrapped"`]

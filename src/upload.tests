@@ -1,4 +1,6 @@
-const good_fields: List<(Text, Text)> = [
+import ./forms { Field }
+
+const good_fields: List<Field> = [
   ("c1_nominal", "1nF"),
   ("tolerance", "5%"),
   ("ratio_min", "0.99"),
@@ -6,21 +8,14 @@ const good_fields: List<(Text, Text)> = [
 ]
 
 // Reads a good form, with these fields put in.
-fn upload_with(
-  changes: [(Text, Text)],
-  files: [(Text, Text)] = [("measurements", "1,1000")],
-) -> Upload {
-  fields = Map.of_pairs(good_fields + changes)
-  var parts = List<multipart.Part>()
-  for name, value in fields { parts.push(:field(name, value)) }
-  for (name, content) in files { parts.push(:file(name, "bag.csv", "text/csv", content)) }
-  encoded = multipart.encode(parts)
+fn upload_with(changes: [Field], file: Str? = "1,1000", more_files: [Field] = []) -> Upload {
+  encoded = forms.encode(good_fields + changes, file, more_files)
   read(multipart.read_with_files(encoded.content_type, encoded.body))
 }
 
 // The status and the field of the refusal.
-fn refusal(changes: [(Text, Text)], files: [(Text, Text)] = [("measurements", "1,1000")]) -> Text {
-  _ = upload_with(changes, files) catch e { return "{e.status} {error.field_of(e)}" }
+fn refusal(changes: [Field], file: Str? = "1,1000", more_files: [Field] = []) -> Text {
+  _ = upload_with(changes, file, more_files) catch e { return "{e.status} {error.field_of(e)}" }
   "accepted"
 }
 
@@ -33,7 +28,7 @@ test "C2 has C1's nominal value, unless it's given" {
 }
 
 test "any design is read from the form as it was written" (design: Design) {
-  band: List<(Text, Text)> = match design.band {
+  band: List<Field> = match design.band {
     :between(low, high) => [
       ("ratio_min", "{low}".without_trailing_zeros()),
       ("ratio_max", "{high}"),
@@ -52,7 +47,7 @@ test "any design is read from the form as it was written" (design: Design) {
 }
 
 // Puts this in place of the band's ends.
-fn as_percentage(text: Str) -> List<(Text, Text)> {
+fn as_percentage(text: Str) -> List<Field> {
   [("ratio_min", ""), ("ratio_max", " "), ("ratio_tolerance", text)]
 }
 
@@ -65,12 +60,12 @@ test "ratio_tolerance is written as tolerance is, and a blank one is missing" {
 }
 
 test "ratio_tolerance is refused with either end, even a bad one" {
-  end: (Text, Text) = (each("ratio_min", "ratio_max"), each("1", "high"))
+  end: Field = (each("ratio_min", "ratio_max"), each("1", "high"))
   expect refusal(as_percentage("1") + [end]) == "400 ratio_tolerance"
 }
 
 test "ratio_tolerance is refused if an end of its band isn't from 0.000001 to 1,000,000" {
-  nominals: List<(Text, Text)> = each(
+  nominals: List<Field> = each(
     [("c1_nominal", "1uF"), ("c2_nominal", "1pF")],
     [("c1_nominal", "1pF"), ("c2_nominal", "1uF")],
   )
@@ -121,21 +116,20 @@ test "a name has at most 200 characters" {
 }
 
 test "a form needs one file, with 1 to 5,000 parts" {
-  file = ("measurements", "1,1000")
-  expect refusal([], []) == "400 measurements"
-  expect refusal([], [("measurements", "part,value\n")]) == "400 measurements"
-  expect refusal([], [file, ("more", "2,1000")]) == "400 more"
-  expect refusal([], [file, file]).starts_with("400")
-  expect refusal([], [("measurements", "1,1\n".repeat(5001))]) == "413 measurements"
+  expect refusal([], none) == "400 measurements"
+  expect refusal([], "part,value\n") == "400 measurements"
+  expect refusal([], more_files: [("more", "2,1000")]) == "400 more"
+  expect refusal([], more_files: [("measurements", "1,1000")]).starts_with("400")
+  expect refusal([], "1,1\n".repeat(5001)) == "413 measurements"
 }
 
 test "with from_batch, the file may be missing, blank or empty" {
-  source: (Text, Text) = ("from_batch", " a1 ")
-  expect upload_with([source], []).from_batch == "a1"
-  expect upload_with([source, ("measurements", "")], []).readings.is_empty()
-  expect upload_with([source], [("measurements", "")]).readings.is_empty()
-  expect refusal([source, ("measurements", "1,1000")], []) == "400 measurements"
-  expect refusal([("from_batch", "")], []) == "400 measurements"
+  source: Field = ("from_batch", " a1 ")
+  expect upload_with([source], none).from_batch == "a1"
+  expect upload_with([source, ("measurements", "")], none).readings.is_empty()
+  expect upload_with([source], "").readings.is_empty()
+  expect refusal([source, ("measurements", "1,1000")], none) == "400 measurements"
+  expect refusal([("from_batch", "")], none) == "400 measurements"
 }
 
 test "any kind of space may be around a nominal value and before its unit, but not in its digits" {
