@@ -3,6 +3,7 @@
 import random
 import ./binning
 import ./design { Design }
+import ./forms { Field }
 import ./measurements
 import ./pairing { Stage }
 import ./units { Capacitance, Hundredths, Millionths, Picofarads }
@@ -13,6 +14,20 @@ pub data Line { text: Text, number: Int?, tenths: Int? }
 pub data Bag { design: Design, lines: List<Line> }
 
 pub fn Bag.file(self) -> Text { @lines.map(line => line.text).join("\n") }
+
+// Its design, as the upload form gives it.
+pub fn Bag.fields(self) -> List<Field> {
+  band: List<Field> = match @design.band {
+    :between(low, high) => [("ratio_min", "{low}"), ("ratio_max", "{high}")]
+    :within(percent) => [("ratio_tolerance", "{percent}")]
+  }
+
+  band + [
+    ("c1_nominal", "{@design.c1_nominal}"),
+    ("c2_nominal", "{@design.c2_nominal}"),
+    ("tolerance", "{@design.tolerance}"),
+  ]
+}
 
 // Most designs have a band that leaves out 1, so that swapping C1 and C2 would spoil a stage. A
 // third give it as a percentage.

@@ -19,5 +19,5 @@ pub fn encode(
   }
 
   for (name, content) in more_files { parts.push(:file(name, "bag.csv", "text/csv", content)) }
-  multipart.encode(parts)
+  multipart.encode(parts) catch _ { panic("a test's form can be encoded") }
 }

@@ -8,7 +8,7 @@ import server/request_search
 import server/scenarios { Reply, TestClient, anonymous, as_user, day, kill, start, wait }
 import server/two_worlds
 import ./bags { Bag }
-import ./forms
+import ./forms { Field }
 
 fn with_server(scenario: fn()) { scenarios.run(main, scenario) }
 
@@ -21,29 +21,42 @@ fn log_in(name: Str) -> TestClient {
     .with_login(anonymous().post("/login", "name={name}&password={name}+password", :form))
 }
 
+// For a test that has to send the very same bytes again. Others use `upload`.
 fn send(client: TestClient, form: multipart.EncodedForm) -> Reply {
   client.with_header("content-type", form.content_type)
     .call_with_bytes("POST", "/batches", form.body)
 }
 
-const bag = "part,value\n1,10.05nF\n2,9.70nF\n3,10.01nF\n4,11.2nF\n5,OL\n6,10.40nF\n7,9.75nF\n"
-
-fn form_of(name: Str, file: Str = bag) -> multipart.EncodedForm {
-  multipart.encode([
-    :field("name", name),
-    :field("target_q", "0.707"),
-    :field("c1_nominal", "10nF"),
-    :field("tolerance", "5"),
-    :field("ratio_min", "0.99"),
-    :field("ratio_max", "1.01"),
-    :file("measurements", "bag.csv", "text/csv", file),
-  ])
+// `fields` is usually one of the designs below, with a test's changes added to its end.
+fn upload(client: TestClient, fields: [Field], file: Str? = none) -> Reply {
+  send(client, forms.encode(fields, file))
 }
+
+// Parts of 10 nF and 5%, and then the two ways to give a band for them.
+const no_band: List<Field> = [("c1_nominal", "10nF"), ("tolerance", "5")]
+const two_ends: List<Field> = no_band + [("ratio_min", "0.99"), ("ratio_max", "1.01")]
+fn matched_to(percent: Str) -> List<Field> { no_band + [("ratio_tolerance", percent)] }
+
+fn labeled(name: Str) -> List<Field> { two_ends + [("name", name), ("target_q", "0.707")] }
+
+fn drawing_on(source: Reply) -> List<Field> { two_ends + [from_batch(source)] }
+
+fn nominals(c1: Str, c2: Str) -> List<Field> { [("c1_nominal", c1), ("c2_nominal", c2)] }
+
+fn wanting(count: Int) -> Field { ("stages_wanted", "{count}") }
+
+fn from_batch(source: Reply) -> Field { ("from_batch", source.text_at("id")) }
+
+const seven_parts =
+  "part,value\n1,10.05nF\n2,9.70nF\n3,10.01nF\n4,11.2nF\n5,OL\n6,10.40nF\n7,9.75nF\n"
+
+const nine_parts = "1,9700\n2,9750\n3,10000\n4,10010\n5,10200\n6,10220\n7,10490\n8,11000\n9,OL"
+const four_parts = "1,10000\n2,10060\n3,10070\n4,10130"
 
 test "an upload is assigned to stages, and kept across a crash" with scenarios {
   with_server(() => {
     ann = sign_up("ann")
-    made = send(ann, form_of("filter"))
+    made = upload(ann, labeled("filter"), seven_parts)
     expect made.status() == 201
     expect made.json_at("design")
       == `{"target_q":0.707000,"c1_nominal_pf":10000.0,"c2_nominal_pf":10000.0,`
@@ -71,7 +84,7 @@ test "an upload is assigned to stages, and kept across a crash" with scenarios {
 test "the sheet shows where each part goes" with scenarios {
   with_server(() => {
     ann = sign_up("ann")
-    id = send(ann, form_of("filter")).text_at("id")
+    id = upload(ann, labeled("filter"), seven_parts).text_at("id")
     reply = ann.get("/batches/{id}/sheet.csv")
     expect reply.header("content-type") == "text/csv; charset=utf-8"
     expect reply.header("content-disposition").contains("batch-{id}.csv")
@@ -87,23 +100,6 @@ test "the sheet shows where each part goes" with scenarios {
     ]
     expect sign_up("bo").get("/batches/{id}/sheet.csv").status() == 404
   })
-}
-
-fn form_for(drawn: Bag) -> multipart.EncodedForm {
-  design = drawn.design
-  band: List<multipart.Part> = match design.band {
-    :between(low, high) => [:field("ratio_min", "{low}"), :field("ratio_max", "{high}")]
-    :within(percent) => [:field("ratio_tolerance", "{percent}")]
-  }
-
-  multipart.encode(
-    band + [
-      :field("c1_nominal", "{design.c1_nominal}"),
-      :field("c2_nominal", "{design.c2_nominal}"),
-      :field("tolerance", "{design.tolerance}"),
-      :file("measurements", "bag.csv", "text/csv", drawn.file()),
-    ]
-  )
 }
 
 // The value of the only part with this number, in tenths of a picofarad, as the builder measured
@@ -132,7 +128,7 @@ test "a builder who solders from the sheet gets good stages, the same as the JSO
     with scenarios {
   with_server(() => {
     (ann, drawn) = (sign_up("ann"), bags.draw(seed))
-    made = send(ann, form_for(drawn))
+    made = upload(ann, drawn.fields(), drawn.file())
     rows = csv.rows(ann.get("/batches/{made.text_at("id")}/sheet.csv").body, ',')[1..]
     lines = rows.map(row => row[5].to_int() else panic("a row has no line"))
     expect lines.sorted() == List.filled_by(drawn.lines.size, at => at + 1)
@@ -175,7 +171,8 @@ test "each batch stays as it was until its owner deletes it" (actions: Actions) 
     for action in actions {
       match action {
         :upload(owner, seed) => {
-          made = send(clients[Int(owner)], form_for(bags.draw(seed)))
+          drawn = bags.draw(seed)
+          made = upload(clients[Int(owner)], drawn.fields(), drawn.file())
           id = made.text_at("id")
           sheet = clients[Int(owner)].get("/batches/{id}/sheet.csv").body
           model.push(Kept { owner, id, json: made.body, sheet })
@@ -213,7 +210,7 @@ test "each batch stays as it was until its owner deletes it" (actions: Actions) 
 test "of three uploads at once, only one gets the last place in the quota" with scenarios {
   set_time_limit(2m)
   with_server(() => {
-    (ann, form) = (sign_up("ann"), form_of("filter", "1,10nF"))
+    (ann, form) = (sign_up("ann"), forms.encode(labeled("filter"), "1,10nF"))
     oldest = "/batches/{send(ann, form).text_at("id")}"
     for _ in 1..499 { expect send(ann, form).status() == 201 }
     expect tasks.map_index(3, _ => send(ann, form).status()).sorted() == [201, 409, 409]
@@ -227,10 +224,10 @@ test "of three uploads at once, only one gets the last place in the quota" with 
 test "a bad upload is refused, and says why" with scenarios {
   with_server(() => {
     ann = sign_up("ann")
-    empty = send(ann, form_of("filter", ""))
+    empty = upload(ann, labeled("filter"), "")
     expect empty.status() == 400 and empty.text_at("field") == "measurements"
-    expect send(ann, form_of("filter", "1,1\n".repeat(5001))).status() == 413
-    expect send(ann, form_of("filter", "1".repeat(1 << 20))).status() == 413
+    expect upload(ann, labeled("filter"), "1,1\n".repeat(5001)).status() == 413
+    expect upload(ann, labeled("filter"), "1".repeat(1 << 20)).status() == 413
     expect ann.post("/batches", "\{}").status() == 415
     expect ann.get("/batches").int_at("batches.size") == 0
   })
@@ -238,7 +235,8 @@ test "a bad upload is refused, and says why" with scenarios {
 
 test "a batch is saved once for each idempotency key, even across a crash" with scenarios {
   with_server(() => {
-    (ann, form) = (sign_up("ann").with_header("idempotency-key", "k"), form_of("filter"))
+    ann = sign_up("ann").with_header("idempotency-key", "k")
+    form = forms.encode(labeled("filter"), seven_parts)
     first = send(ann, form)
     expect first.status() == 201 and first.text_at("name") == "filter"
 
@@ -253,11 +251,11 @@ test "a batch is saved once for each idempotency key, even across a crash" with 
 test "an idempotency key lasts for a day, and refuses a different upload too" with scenarios {
   with_server(() => {
     ann = sign_up("ann").with_header("idempotency-key", "k")
-    expect send(ann, form_of("first")).status() == 201
+    expect upload(ann, labeled("first"), seven_parts).status() == 201
     wait(23h)
-    expect send(ann, form_of("second")).status() == 409
+    expect upload(ann, labeled("second"), seven_parts).status() == 409
     wait(2h)
-    expect send(ann, form_of("first")).status() == 201
+    expect upload(ann, labeled("first"), seven_parts).status() == 201
     expect ann.get("/batches").int_at("batches.size") == 2
   })
 }
@@ -265,7 +263,10 @@ test "an idempotency key lasts for a day, and refuses a different upload too" wi
 test "batches are listed in pages, newest first" with scenarios {
   with_server(() => {
     ann = sign_up("ann")
-    for name in ["a", "b", "c"] { expect send(ann, form_of(name)).status() == 201 }
+    for name in ["a", "b", "c"] {
+      expect upload(ann, labeled(name), seven_parts).status() == 201
+    }
+
     first = ann.get("/batches?limit=2")
     expect first.text_at("batches.0.name") == "c" and first.text_at("batches.1.name") == "b"
     counts = ["stage", "leftover", "set_aside"].map(bin => first.int_at("batches.0.{bin}_count"))
@@ -280,7 +281,7 @@ test "batches are listed in pages, newest first" with scenarios {
 test "when two requests delete the same batch, only one succeeds" with scenarios {
   with_server(() => {
     ann = sign_up("ann")
-    path = "/batches/{send(ann, form_of("filter")).text_at("id")}"
+    path = "/batches/{upload(ann, labeled("filter"), seven_parts).text_at("id")}"
     expect sign_up("bo").delete(path).status() == 404
     statuses = simulate(only: [], () => tasks.map_index(2, _ => ann.delete(path).status()))
     expect statuses.has(204) and statuses.has(404)
@@ -291,7 +292,7 @@ test "when two requests delete the same batch, only one succeeds" with scenarios
 // This runs many times, each with a different crash, power loss, full disk or failed sync.
 test "whatever fails, an accepted batch is kept and a retry doesn't save it twice" with scenarios {
   with_server(() => {
-    (ann, form) = (sign_up("ann"), form_of("filter"))
+    (ann, form) = (sign_up("ann"), forms.encode(labeled("filter"), seven_parts))
     clients = List.filled_by(3, i => ann.with_header("idempotency-key", "key-{i}"))
     replies = simulate(() => tasks.map_index(3, i => send(clients[i], form)))
 
@@ -310,9 +311,8 @@ test "whatever fails, an accepted batch is kept and a retry doesn't save it twic
 // The tests that take this find each route by themselves.
 fn set_up_customer(name: Str) -> Customer {
   (owner, spare) = (sign_up(name), log_in(name))
-  form = form_of("{name}'s filter", bag + "{name}'s note") catch _ { panic("the form is valid") }
-  first = send(owner, form)
-  expect first.status() == 201 and post(owner, [from(first)]).status() == 201
+  first = upload(owner, labeled("{name}'s filter"), seven_parts + "{name}'s note")
+  expect first.status() == 201 and upload(owner, drawing_on(first)).status() == 201
   Customer { people: [owner], leavers: [(spare, spare.new_request("POST", "/logout", ""))] }
 }
 
@@ -331,7 +331,7 @@ test "no sequence of requests breaks a rule" (seed: request_search.Seed) with sc
 test "nobody else can tell that Ann has a batch" with scenarios {
   two_worlds.run(with_server, worlds => {
     (ann, bo) = (set_up_customer("ann").people[0], set_up_customer("bo").people[0])
-    form = form_of("secret")
+    form = forms.encode(labeled("secret"), seven_parts)
     _ = worlds.secretly(owner: ann, outsiders: [bo, anonymous()], () => send(ann, form))
 
     // The generated writes don't include a valid upload, whose reply could give her away too.
@@ -349,30 +349,7 @@ test "an old session needs the password to delete the account" with scenarios {
   })
 }
 
-const design_d: List<(Text, Text)> = [
-  ("c1_nominal", "10nF"),
-  ("tolerance", "5"),
-  ("ratio_min", "0.99"),
-  ("ratio_max", "1.01"),
-]
-
-const nine_parts = "1,9700 2,9750 3,10000 4,10010 5,10200 6,10220 7,10490 8,11000 9,OL"
-const four_parts = "1,10000 2,10060 3,10070 4,10130"
-
-// Uploads design D with these fields put in, and a file whose lines are separated by spaces.
-fn post(client: TestClient, changes: [(Text, Text)], lines: Str? = none) -> Reply {
-  post_fields(client, design_d + changes, lines)
-}
-
-fn post_fields(client: TestClient, fields: [(Text, Text)], lines: Str?) -> Reply {
-  send(client, forms.encode(fields, lines.map(it => it.replace(" ", "\n"))))
-}
-
-fn wanting(count: Int) -> (Text, Text) { ("stages_wanted", "{count}") }
-
 fn path_of(made: Reply) -> Text { "/batches/{made.text_at("id")}" }
-
-fn from(source: Reply) -> (Text, Text) { ("from_batch", source.text_at("id")) }
 
 fn sheet_of(client: TestClient, made: Reply) -> List<Text> {
   csv.rows(client.get("{path_of(made)}/sheet.csv").body, ',').map(row => row.join(","))
@@ -394,7 +371,7 @@ test "without stages_wanted, the most stages are built, and neither new field is
     with scenarios {
   with_server(() => {
     ann = sign_up("ann")
-    made = post(ann, [], nine_parts)
+    made = upload(ann, two_ends, nine_parts)
     expect pairs(made) == [(1, 2), (3, 4), (5, 6)]
     expect column(made, "stages", "ratio") == "0.994872 0.999001 0.998043"
     expect not made.contains("stages_wanted") and not ann.get("/batches").contains("stages_wanted")
@@ -404,7 +381,8 @@ test "without stages_wanted, the most stages are built, and neither new field is
       "assigned,1,C1,1,9700.0,1,,,0.994872,",
     ]
 
-    refused = post(ann, [("stages_wanted", each("0", "2501", "1.5", "four"))], nine_parts)
+    refused =
+      upload(ann, two_ends + [("stages_wanted", each("0", "2501", "1.5", "four"))], nine_parts)
     expect refused.status() == 400 and refused.text_at("field") == "stages_wanted"
   })
 }
@@ -412,11 +390,11 @@ test "without stages_wanted, the most stages are built, and neither new field is
 test "the closest stages are built, as many as are wanted or possible" with scenarios {
   with_server(() => {
     ann = sign_up("ann")
-    one = post(ann, [wanting(1)], four_parts)
+    one = upload(ann, two_ends + [wanting(1)], four_parts)
     expect pairs(one) == [(2, 3)] and column(one, "leftovers", "part") == "1 4"
 
     count = each(2, 9)
-    both = post(ann, [wanting(count)], four_parts)
+    both = upload(ann, two_ends + [wanting(count)], four_parts)
     expect pairs(both) == [(1, 2), (3, 4)] and both.int_at("stages_wanted") == count
 
     kill()
@@ -429,41 +407,35 @@ test "the closest stages are built, as many as are wanted or possible" with scen
 test "the order with less error is used, with or without stages_wanted" with scenarios {
   with_server(() => {
     ann = sign_up("ann")
-    wanted: (Text, Text) = ("stages_wanted", each("", "1"))
-    rising = post_within(ann, "1", [wanted], "1,10000 2,10100")
+    wanted: Field = ("stages_wanted", each("", "1"))
+    rising = upload(ann, matched_to("1") + [wanted], "1,10000\n2,10100")
     expect pairs(rising) == [(1, 2)] and column(rising, "stages", "ratio") == "0.990099"
-    falling = post(ann, [("ratio_max", "1.03"), wanted], "1,10000 2,10100")
+    falling = upload(ann, two_ends + [("ratio_max", "1.03"), wanted], "1,10000\n2,10100")
     expect pairs(falling) == [(2, 1)] and column(falling, "stages", "ratio") == "1.010000"
 
-    wide: List<(Text, Text)> = [("tolerance", "40"), ("ratio_min", "0.5"), ("ratio_max", "2")]
-    tied = post(ann, wide + [("c1_nominal", "15nF"), wanted], "1,20000 2,10000")
+    wide: List<Field> = [("tolerance", "40"), ("ratio_min", "0.5"), ("ratio_max", "2")]
+    tied = upload(ann, two_ends + wide + [("c1_nominal", "15nF"), wanted], "1,20000\n2,10000")
     expect pairs(tied) == [(2, 1)] and column(tied, "stages", "ratio") == "0.500000"
   })
 }
 
 fn post_b(ann: TestClient, a: Reply) -> Reply {
-  post(ann, [
-    from(a),
-    wanting(1),
-    ("c1_nominal", "11nF"),
-    ("c2_nominal", "10nF"),
-    ("ratio_min", "1.12"),
-    ("ratio_max", "1.14"),
-  ])
+  band: List<Field> = [("ratio_min", "1.12"), ("ratio_max", "1.14")]
+  upload(ann, drawing_on(a) + nominals("11nF", "10nF") + band + [wanting(1)])
 }
 
 // Three batches, each of which draws on the one before.
 fn post_chain(ann: TestClient) -> (Reply, Reply, Reply) {
-  a = post(ann, [wanting(2)], nine_parts)
+  a = upload(ann, two_ends + [wanting(2)], nine_parts)
   b = post_b(ann, a)
-  (a, b, post(ann, [from(b)], "3,10000 9,9710 7,10490 10,10480"))
+  (a, b, upload(ann, drawing_on(b), "3,10000\n9,9710\n7,10490\n10,10480"))
 }
 
 test "a batch carries another's spare parts to a new design, and leaves that one alone"
     with scenarios {
   with_server(() => {
     ann = sign_up("ann")
-    a = post(ann, [wanting(2)], nine_parts)
+    a = upload(ann, two_ends + [wanting(2)], nine_parts)
     expect pairs(a) == [(3, 4), (5, 6)] and column(a, "leftovers", "part") == "1 2 7"
     expect column(a, "set_aside", "part") == "8 9" and not a.contains("carried")
     expect column(a, "set_aside", "reason") == `"out_of_tolerance" "unreadable_value"`
@@ -511,11 +483,12 @@ test "a batch that's drawn on can't be drawn on again or deleted, even after a c
     listed = ann.get("/batches").body
     kill()
     start([])
-    expect is_refused_for(post(ann, [from(a)]), b) and is_refused_for(ann.delete(path_of(a)), b)
+    expect is_refused_for(upload(ann, drawing_on(a)), b)
+    expect is_refused_for(ann.delete(path_of(a)), b)
     expect is_refused_for(ann.delete(path_of(b)), c)
 
-    unknown = post(bo, [("from_batch", each("nothing", "0".repeat(40_000)))])
-    expect unknown.status() == 404 and post(bo, [from(a)]).body == unknown.body
+    unknown = upload(bo, two_ends + [("from_batch", each("nothing", "0".repeat(40_000)))])
+    expect unknown.status() == 404 and upload(bo, drawing_on(a)).body == unknown.body
     expect bo.delete(path_of(a)).status() == 404
     expect ann.get("/batches").body == listed and bo.get("/batches").int_at("batches.size") == 0
   })
@@ -528,7 +501,7 @@ test "deleting a batch frees the one before, and one of two requests at once get
     (a, b, c) = post_chain(ann)
     expect ann.delete(path_of(c)).status() == 204 and ann.delete(path_of(b)).status() == 204
 
-    replies = simulate(only: [], () => tasks.map_index(2, _ => post(ann, [from(a)])))
+    replies = simulate(only: [], () => tasks.map_index(2, _ => upload(ann, drawing_on(a))))
     [made, refused] = replies.sorted_by(reply => reply.status()) else panic("there are two")
     expect made.status() == 201 and is_refused_for(refused, made)
     expect pairs(made) == [(1, 2)] and column(made, "leftovers", "part") == "7"
@@ -542,14 +515,14 @@ test "carried parts and the file's together number from 1 to 5,000" with scenari
   set_time_limit(2m)
   with_server(() => {
     ann = sign_up("ann")
-    used_up = post(ann, [wanting(2)], four_parts)
-    expect post(ann, [from(used_up)]).status() == 400
-    expect post(ann, [from(used_up)], "part,value").status() == 400
+    used_up = upload(ann, two_ends + [wanting(2)], four_parts)
+    expect upload(ann, drawing_on(used_up)).status() == 400
+    expect upload(ann, drawing_on(used_up), "part,value").status() == 400
 
-    one_left = post(ann, [from(used_up)], "5,10000")
-    expect post(ann, [from(one_left)], "? ".repeat(5000)).status() == 413
-    full = post(ann, [from(one_left)], "? ".repeat(4999))
-    expect full.status() == 201 and post(ann, [from(full)], "").int_at("leftovers.size") == 1
+    one_left = upload(ann, drawing_on(used_up), "5,10000")
+    expect upload(ann, drawing_on(one_left), "?\n".repeat(5000)).status() == 413
+    full = upload(ann, drawing_on(one_left), "?\n".repeat(4999))
+    expect full.status() == 201 and upload(ann, drawing_on(full), "").int_at("leftovers.size") == 1
   })
 }
 
@@ -591,20 +564,17 @@ fn extend_chain(ann: TestClient, last: Link?, edit rng: random.Rng) -> Link {
   })
 
   nominal = 9_800 + 400 * rng.below(2)
-  var fields: List<(Text, Text)> = [("c1_nominal", "{nominal}")]
+  var fields = two_ends + [("c1_nominal", "{nominal}")]
   var pieces = copy lines
   var used = List<Int>()
   if rng.below(2) == 0 { fields.push(wanting(1)) }
   if last is some(link) {
-    fields.push(from(link.made))
+    fields.push(from_batch(link.made))
     (pieces, used) = (link.spare + lines, link.used)
   }
 
-  made = post(
-    ann,
-    fields,
-    lines.map(it => "{it.number},{it.value.map(pf => "{pf}") else "OL"}").join(" "),
-  )
+  file = lines.map(it => "{it.number},{it.value.map(pf => "{pf}") else "OL"}").join("\n")
+  made = upload(ann, fields, file)
   reason = Map.of(pieces, piece => (piece, reason_for(piece, pieces, used, nominal)))
   (good, bad) =
     (pieces.filter(it => reason.get(it) == ""), pieces.filter(it => reason.get(it) != ""))
@@ -659,9 +629,9 @@ test "a chain that grows and shrinks uses no part twice, and loses none" (seed: 
 test "a batch that's deleted and drawn on at once is only one of those" with scenarios {
   with_server(() => {
     ann = sign_up("ann")
-    a = post(ann, [wanting(2)], nine_parts)
+    a = upload(ann, two_ends + [wanting(2)], nine_parts)
     statuses = simulate(only: [], () => tasks.map_index(2, at => {
-      if at == 0 { post(ann, [from(a)]).status() } else { ann.delete(path_of(a)).status() }
+      if at == 0 { upload(ann, drawing_on(a)).status() } else { ann.delete(path_of(a)).status() }
     }))
 
     left = ann.get("/batches").int_at("batches.size")
@@ -672,9 +642,9 @@ test "a batch that's deleted and drawn on at once is only one of those" with sce
 test "whatever fails, just one batch draws on another" with scenarios {
   with_server(() => {
     ann = sign_up("ann")
-    a = post(ann, [wanting(2)], nine_parts)
-    replies = simulate(() => tasks.map_index(3, _ => post(ann, [from(a)])))
-    made = (replies + [post(ann, [from(a)])]).filter(reply => reply.end is :status(201))
+    a = upload(ann, two_ends + [wanting(2)], nine_parts)
+    replies = simulate(() => tasks.map_index(3, _ => upload(ann, drawing_on(a))))
+    made = (replies + [upload(ann, drawing_on(a))]).filter(reply => reply.end is :status(201))
 
     listed = ann.get("/batches")
     expect listed.int_at("batches.size") == 2 and made.size <= 1
@@ -686,37 +656,21 @@ test "whatever fails, just one batch draws on another" with scenarios {
 test "a repeat of a request that drew on a batch is told that it's already done" with scenarios {
   with_server(() => {
     ann = sign_up("ann")
-    (a, keyed) = (post(ann, [wanting(2)], nine_parts), ann.with_header("idempotency-key", "k"))
-    expect post(keyed, [from(a)]).status() == 201
-    expect post(keyed, [from(a)]).text_at("error") == "already_done"
+    a = upload(ann, two_ends + [wanting(2)], nine_parts)
+    keyed = ann.with_header("idempotency-key", "k")
+    expect upload(keyed, drawing_on(a)).status() == 201
+    expect upload(keyed, drawing_on(a)).text_at("error") == "already_done"
   })
 }
-
-// The same as `post`, but with this percentage in place of design D's band.
-fn post_within(
-  client: TestClient,
-  percent: Str,
-  changes: [(Text, Text)],
-  lines: Str? = none,
-) -> Reply {
-  design: List<(Text, Text)> = [
-    ("c1_nominal", "10nF"),
-    ("tolerance", "5"),
-    ("ratio_tolerance", percent),
-  ]
-  post_fields(client, design + changes, lines)
-}
-
-fn nominals(c1: Str, c2: Str) -> List<(Text, Text)> { [("c1_nominal", c1), ("c2_nominal", c2)] }
 
 test "a percentage gives the same sheet as its two ends, and is shown in their place"
     with scenarios {
   with_server(() => {
     ann = sign_up("ann")
-    blanks: List<(Text, Text)> = each([], [("ratio_min", ""), ("ratio_max", "")])
-    made = post_within(ann, "1", blanks, nine_parts)
+    blanks: List<Field> = each([], [("ratio_min", ""), ("ratio_max", "")])
+    made = upload(ann, matched_to("1") + blanks, nine_parts)
     expect pairs(made) == [(1, 2), (3, 4), (5, 6)]
-    expect sheet_of(ann, made) == sheet_of(ann, post(ann, [], nine_parts))
+    expect sheet_of(ann, made) == sheet_of(ann, upload(ann, two_ends, nine_parts))
     expect made.json_at("design")
       == `{"c1_nominal_pf":10000.0,"c2_nominal_pf":10000.0,`
         + `"tolerance_percent":5.00,"ratio_tolerance_percent":1.00}`
@@ -728,12 +682,12 @@ test "22 nF and 10 nF within 1% make a stage from 2.178 to 2.222" with scenarios
   with_server(() => {
     (ann, design) = (sign_up("ann"), nominals("22nF", "10nF"))
     for (c1, ratio) in [("21780", "2.178000"), ("22220", "2.222000")] {
-      made = post_within(ann, "1", design, "1,{c1} 2,10000")
+      made = upload(ann, matched_to("1") + design, "1,{c1}\n2,10000")
       expect pairs(made) == [(1, 2)] and column(made, "stages", "ratio") == ratio
     }
 
     for c1 in ["21779.9", "22220.1"] {
-      made = post_within(ann, "1", design, "1,{c1} 2,10000")
+      made = upload(ann, matched_to("1") + design, "1,{c1}\n2,10000")
       expect pairs(made).is_empty() and column(made, "leftovers", "part") == "1 2"
     }
   })
@@ -743,7 +697,7 @@ test "with a percentage, the closest stage is the nearest to the nominal values'
     with scenarios {
   with_server(() => {
     design = nominals("22nF", "10nF") + [wanting(1)]
-    made = post_within(sign_up("ann"), "1", design, "1,21900 2,22050 3,22200 4,10000")
+    made = upload(sign_up("ann"), matched_to("1") + design, "1,21900\n2,22050\n3,22200\n4,10000")
     expect pairs(made) == [(2, 4)] and column(made, "stages", "ratio") == "2.205000"
     expect column(made, "leftovers", "part") == "1 3"
   })
@@ -752,11 +706,12 @@ test "with a percentage, the closest stage is the nearest to the nominal values'
 test "0% pairs only parts whose ratio is exactly that of the nominal values" with scenarios {
   with_server(() => {
     ann = sign_up("ann")
-    made = post_within(ann, "0", [], "1,10000 2,10000.1 3,10200 4,10200")
+    made = upload(ann, matched_to("0"), "1,10000\n2,10000.1\n3,10200\n4,10200")
     expect pairs(made) == [(3, 4)] and column(made, "leftovers", "part") == "1 2"
 
     // 10 / 4.7 isn't a whole number of millionths.
-    uneven = post_within(ann, "0", nominals("10nF", "4.7nF"), "1,10100 2,4747 3,10000.1 4,4700")
+    uneven =
+      upload(ann, matched_to("0") + nominals("10nF", "4.7nF"), "1,10100\n2,4747\n3,10000.1\n4,4700")
     expect pairs(uneven) == [(1, 2)] and column(uneven, "leftovers", "part") == "3 4"
   })
 }
@@ -765,12 +720,12 @@ test "batches in a chain may give their bands in different ways, and keep them a
     with scenarios {
   with_server(() => {
     ann = sign_up("ann")
-    a = post(ann, [wanting(2)], nine_parts)
+    a = upload(ann, two_ends + [wanting(2)], nine_parts)
     expect a.json_at("design")
       == `{"c1_nominal_pf":10000.0,"c2_nominal_pf":10000.0,`
         + `"tolerance_percent":5.00,"ratio_min":0.990000,"ratio_max":1.010000}`
 
-    b = post_within(ann, "3", nominals("11nF", "10nF") + [from(a), wanting(1)])
+    b = upload(ann, matched_to("3") + nominals("11nF", "10nF") + [from_batch(a), wanting(1)])
     expect pairs(b) == [(7, 1)] and column(b, "stages", "ratio") == "1.081443"
     expect column(b, "leftovers", "part") == "2 8"
     sheets = (sheet_of(ann, a), sheet_of(ann, b))
@@ -779,7 +734,7 @@ test "batches in a chain may give their bands in different ways, and keep them a
     start([])
     expect ann.get(path_of(a)).body == a.body and ann.get(path_of(b)).body == b.body
     expect (sheet_of(ann, a), sheet_of(ann, b)) == sheets
-    expect pairs(post(ann, [from(b)], "10,9760")) == [(2, 10)]
+    expect pairs(upload(ann, drawing_on(b), "10,9760")) == [(2, 10)]
   })
 }
 
@@ -791,44 +746,40 @@ test "a bad percentage, two bands or no band is refused, and nothing is saved" w
   with_server(() => {
     ann = sign_up("ann")
     for percent in ["100", "-1", "0.125", "one"] {
-      expect is_bad_field(post_within(ann, percent, [], nine_parts), "ratio_tolerance")
+      expect is_bad_field(upload(ann, matched_to(percent), nine_parts), "ratio_tolerance")
     }
 
-    both: List<(Text, Text)> = [("ratio_min", "0.99"), ("ratio_max", "1.01")]
+    both: List<Field> = [("ratio_min", "0.99"), ("ratio_max", "1.01")]
     for ends in [both[..1], both[1..], both[..]] {
-      expect is_bad_field(post_within(ann, "1", ends, nine_parts), "ratio_tolerance")
+      expect is_bad_field(upload(ann, matched_to("1") + ends, nine_parts), "ratio_tolerance")
     }
 
-    no_band = post_fields(ann, [("c1_nominal", "10nF"), ("tolerance", "5")], nine_parts)
-    expect is_bad_field(no_band, "ratio_min") and ann.get("/batches").int_at("batches.size") == 0
+    expect is_bad_field(upload(ann, no_band, nine_parts), "ratio_min")
+    expect ann.get("/batches").int_at("batches.size") == 0
   })
 }
 
 test "a percentage's band may reach 1,000,000, and no further" with scenarios {
   with_server(() => {
     (ann, design) = (sign_up("ann"), nominals("1uF", "1pF"))
-    expect is_bad_field(post_within(ann, "1", design, "1,1uF 2,1"), "ratio_tolerance")
-    made = post_within(ann, "0", design, "1,1uF 2,1")
+    expect is_bad_field(upload(ann, matched_to("1") + design, "1,1uF\n2,1"), "ratio_tolerance")
+    made = upload(ann, matched_to("0") + design, "1,1uF\n2,1")
     expect pairs(made) == [(1, 2)] and column(made, "stages", "ratio") == "1000000.000000"
   })
 }
 
-// Uploads these lines as they're written, with 10nF matched to 1% unless `changes` say otherwise.
-fn post_lines(client: TestClient, lines: [Text], changes: [(Text, Text)] = []) -> Reply {
-  design: List<(Text, Text)> = [
-    ("c1_nominal", "10nF"),
-    ("tolerance", "5"),
-    ("ratio_tolerance", "1"),
-  ]
-  send(client, forms.encode(design + changes, lines.join("\n")))
-}
-
-const noted_bag: List<Text> = ["1,10000", `5,OL,"old reading:`, "2,10010", `scrapped"`]
+// Part 5 has a spreadsheet's note, with line breaks in it.
+const noted_bag = """
+  1,10000
+  5,OL,"old reading:
+  2,10010
+  scrapped"
+  """
 
 test "a line of a note isn't put in a stage, or carried" with scenarios {
   with_server(() => {
     ann = sign_up("ann")
-    made = post_lines(ann, noted_bag)
+    made = upload(ann, matched_to("1"), noted_bag)
     expect pairs(made).is_empty() and column(made, "leftovers", "part") == "1"
     expect made.int_at("set_aside.size") == 3 and made.int_at("set_aside.0.part") == 5
     expect made.text_at("set_aside.0.reason") == "unreadable_value"
@@ -842,7 +793,7 @@ test "a line of a note isn't put in a stage, or carried" with scenarios {
     kill()
     start([])
     expect ann.get(path_of(made)).body == made.body
-    later = post_lines(ann, ["2,10020"], [from(made)])
+    later = upload(ann, matched_to("1") + [from_batch(made)], "2,10020")
     expect pairs(later) == [(1, 2)] and column(later, "stages", "ratio") == "0.998004"
     expect later.json_at("stages.0.c1.carried") == "true" and later.json_at("set_aside") == "[]"
   })
@@ -850,7 +801,7 @@ test "a line of a note isn't put in a stage, or carried" with scenarios {
 
 test "a line of a note doesn't make a part's own line a repeat" with scenarios {
   with_server(() => {
-    made = post_lines(sign_up("ann"), noted_bag + ["2,10020"])
+    made = upload(sign_up("ann"), matched_to("1"), noted_bag + "\n2,10020")
     expect pairs(made) == [(1, 2)] and made.int_at("stages.0.c2.line") == 5
     expect column(made, "set_aside", "reason")
       == `"unreadable_value" "inside_quotes" "inside_quotes"`
@@ -861,12 +812,12 @@ test "one stray quote spoils its own line, and two set aside the lines between t
     with scenarios {
   with_server(() => {
     ann = sign_up("ann")
-    lines: List<Text> = ["1,10000", `5,"OL`, "2,10010"]
-    one = post_lines(ann, lines)
+    file = "1,10000\n5,\"OL\n2,10010"
+    one = upload(ann, matched_to("1"), file)
     expect pairs(one) == [(1, 2)] and column(one, "set_aside", "line") == "2"
     expect column(one, "set_aside", "reason") == `"unreadable_value"`
 
-    two = post_lines(ann, lines + [`6,"OL`, "3,10020"])
+    two = upload(ann, matched_to("1"), file + "\n6,\"OL\n3,10020")
     expect pairs(two) == [(1, 3)] and column(two, "set_aside", "line") == "2 3 4"
     expect column(two, "set_aside", "reason")
       == `"unreadable_value" "inside_quotes" "inside_quotes"`
@@ -875,25 +826,25 @@ test "one stray quote spoils its own line, and two set aside the lines between t
 
 test "two parts that fit either way round go in as they were designed" with scenarios {
   with_server(() => {
-    design = nominals("11nF", "10nF") + [("tolerance", "10"), ("ratio_tolerance", "20")]
-    made = post_lines(sign_up("ann"), ["1,11000", "2,10000"], design)
+    design = matched_to("20") + nominals("11nF", "10nF") + [("tolerance", "10")]
+    made = upload(sign_up("ann"), design, "1,11000\n2,10000")
     expect pairs(made) == [(1, 2)] and column(made, "stages", "ratio") == "1.100000"
   })
 }
 
 test "a note on one line doesn't cost the parts whose lines end in empty cells" with scenarios {
   with_server(() => {
-    made = post_lines(sign_up("ann"), [
-      "part,value,",
-      "1,10000,",
-      `"2","10010",""`,
-      "3,10020,bent lead",
-      "4;10400; ;",
-      "5,,10040",
-      "6,10000,,5",
-      "7;10000,",
-    ])
-
+    file = """
+      part,value,
+      1,10000,
+      "2","10010",""
+      3,10020,bent lead
+      4;10400; ;
+      5,,10040
+      6,10000,,5
+      7;10000,
+      """
+    made = upload(sign_up("ann"), matched_to("1"), file)
     expect pairs(made) == [(1, 2)] and column(made, "leftovers", "part") == "4"
     expect column(made, "set_aside", "part") == "3 5 6 7"
     expect column(made, "set_aside", "reason")
@@ -907,7 +858,7 @@ test "spaces that are hard to see don't cost a part, unless they're among its di
     (ann, space) = (sign_up("ann"), each("\u{a0}", "\u{2009}", "\u{202f}"))
     lines =
       [`1, "10000"`, `"2" ,10.01~nF`, "~3,10400~", "4,10~000"].map(it => it.replace("~", space))
-    made = post_lines(ann, lines, [("c1_nominal", "10{space}nF")])
+    made = upload(ann, matched_to("1") + [("c1_nominal", "10{space}nF")], lines.join("\n"))
     expect made.status() == 201
     expect pairs(made) == [(1, 2)] and column(made, "stages", "ratio") == "0.999001"
     expect column(made, "leftovers", "part") == "3" and column(made, "set_aside", "part") == "4"
@@ -921,7 +872,7 @@ test "a `next` outlasts its batch, and sending back the last page's null is refu
     with scenarios {
   with_server(() => {
     ann = sign_up("ann")
-    made = ["a", "b", "c"].map(name => send(ann, form_of(name)))
+    made = ["a", "b", "c"].map(name => upload(ann, labeled(name), seven_parts))
     first = ann.get("/batches?limit=2")
     expect column(first, "batches", "name") == `"c" "b"`
     for blank in ["", "%20"] {
@@ -941,7 +892,7 @@ test "a `from` that isn't a whole `next` is refused, and never starts the list a
     with scenarios {
   with_server(() => {
     ann = sign_up("ann")
-    made = ["a", "b"].map(name => send(ann, form_of(name, "1,10nF")))
+    made = ["a", "b"].map(name => upload(ann, labeled(name), "1,10nF"))
     next = ann.get("/batches?limit=1").text_at("next")
     sent = match slip {
       :other_text(text) => text + "x"
