@@ -1,57 +1,20 @@
 // These tests run the real server on a simulated network, disk and clock.
 import csv
-import multipart
 import random
 import tasks
 import server/access_test { Customer }
 import server/request_search
-import server/scenarios { Reply, TestClient, anonymous, as_user, day, kill, start, wait }
+import server/scenarios { Reply, TestClient, anonymous, day, kill, start, wait }
 import server/two_worlds
 import ./bags { Bag }
 import ./forms { Field }
+import ./scenes/builder {
+  column, drawing_on, four_parts, from_batch, is_bad_field, is_refused_for, labeled, log_in,
+  matched_to, nine_parts, no_band, nominals, pairs, path_of, send, seven_parts, sheet_of, sign_up,
+  two_ends, upload, wanting,
+}
 
 fn with_server(scenario: fn()) { scenarios.run(main, scenario) }
-
-fn sign_up(name: Str) -> TestClient {
-  as_user(name).with_login(anonymous().post("/join", "name={name}&password={name}+password", :form))
-}
-
-fn log_in(name: Str) -> TestClient {
-  as_user(name)
-    .with_login(anonymous().post("/login", "name={name}&password={name}+password", :form))
-}
-
-// For a test that has to send the very same bytes again. Others use `upload`.
-fn send(client: TestClient, form: multipart.EncodedForm) -> Reply {
-  client.with_header("content-type", form.content_type)
-    .call_with_bytes("POST", "/batches", form.body)
-}
-
-// `fields` is usually one of the designs below, with a test's changes added to its end.
-fn upload(client: TestClient, fields: [Field], file: Str? = none) -> Reply {
-  send(client, forms.encode(fields, file))
-}
-
-// Parts of 10 nF and 5%, and then the two ways to give a band for them.
-const no_band: List<Field> = [("c1_nominal", "10nF"), ("tolerance", "5")]
-const two_ends: List<Field> = no_band + [("ratio_min", "0.99"), ("ratio_max", "1.01")]
-fn matched_to(percent: Str) -> List<Field> { no_band + [("ratio_tolerance", percent)] }
-
-fn labeled(name: Str) -> List<Field> { two_ends + [("name", name), ("target_q", "0.707")] }
-
-fn drawing_on(source: Reply) -> List<Field> { two_ends + [from_batch(source)] }
-
-fn nominals(c1: Str, c2: Str) -> List<Field> { [("c1_nominal", c1), ("c2_nominal", c2)] }
-
-fn wanting(count: Int) -> Field { ("stages_wanted", "{count}") }
-
-fn from_batch(source: Reply) -> Field { ("from_batch", source.text_at("id")) }
-
-const seven_parts =
-  "part,value\n1,10.05nF\n2,9.70nF\n3,10.01nF\n4,11.2nF\n5,OL\n6,10.40nF\n7,9.75nF\n"
-
-const nine_parts = "1,9700\n2,9750\n3,10000\n4,10010\n5,10200\n6,10220\n7,10490\n8,11000\n9,OL"
-const four_parts = "1,10000\n2,10060\n3,10070\n4,10130"
 
 test "an upload is assigned to stages, and kept across a crash" with scenarios {
   with_server(() => {
@@ -75,7 +38,7 @@ test "an upload is assigned to stages, and kept across a crash" with scenarios {
 
     kill()
     start([])
-    path = "/batches/{made.text_at("id")}"
+    path = path_of(made)
     expect ann.get(path).body == made.body
     expect sign_up("bo").get(path).status() == 404 and anonymous().get(path).status() == 401
   })
@@ -84,10 +47,11 @@ test "an upload is assigned to stages, and kept across a crash" with scenarios {
 test "the sheet shows where each part goes" with scenarios {
   with_server(() => {
     ann = sign_up("ann")
-    id = upload(ann, labeled("filter"), seven_parts).text_at("id")
-    reply = ann.get("/batches/{id}/sheet.csv")
+    made = upload(ann, labeled("filter"), seven_parts)
+    path = "{path_of(made)}/sheet.csv"
+    reply = ann.get(path)
     expect reply.header("content-type") == "text/csv; charset=utf-8"
-    expect reply.header("content-disposition").contains("batch-{id}.csv")
+    expect reply.header("content-disposition").contains("batch-{made.text_at("id")}.csv")
     expect csv.rows(reply.body, ',').map(row => row.join("|")) == [
       "status|stage|position|part|value_pf|line|reason|text|ratio|carried",
       "assigned|1|C1|2|9700.0|3|||0.994872|",
@@ -98,7 +62,7 @@ test "the sheet shows where each part goes" with scenarios {
       "set aside|||4|11200.0|5|The value is outside the nominal tolerance.|4,11.2nF||",
       "set aside|||5||6|The rest of the line isn't one value in whole tenths of a picofarad.|5,OL||",
     ]
-    expect sign_up("bo").get("/batches/{id}/sheet.csv").status() == 404
+    expect sign_up("bo").get(path).status() == 404
   })
 }
 
@@ -129,7 +93,7 @@ test "a builder who solders from the sheet gets good stages, the same as the JSO
   with_server(() => {
     (ann, drawn) = (sign_up("ann"), bags.draw(seed))
     made = upload(ann, drawn.fields(), drawn.file())
-    rows = csv.rows(ann.get("/batches/{made.text_at("id")}/sheet.csv").body, ',')[1..]
+    rows = csv.rows(ann.get("{path_of(made)}/sheet.csv").body, ',')[1..]
     lines = rows.map(row => row[5].to_int() else panic("a row has no line"))
     expect lines.sorted() == List.filled_by(drawn.lines.size, at => at + 1)
 
@@ -162,7 +126,7 @@ test "a builder who solders from the sheet gets good stages, the same as the JSO
 type Builder = ann | bo
 type Action = upload(Builder, seed: u8) | delete_oldest(Builder) | leave_and_rejoin(Builder) | crash
 type Actions = List<Action> where it.size <= 12
-data Kept { owner: Builder, id: Text, json: Text, sheet: Text }
+data Kept { owner: Builder, made: Reply, sheet: Text }
 
 test "each batch stays as it was until its owner deletes it" (actions: Actions) with scenarios {
   set_time_limit(2m)
@@ -173,12 +137,11 @@ test "each batch stays as it was until its owner deletes it" (actions: Actions) 
         :upload(owner, seed) => {
           drawn = bags.draw(seed)
           made = upload(clients[Int(owner)], drawn.fields(), drawn.file())
-          id = made.text_at("id")
-          sheet = clients[Int(owner)].get("/batches/{id}/sheet.csv").body
-          model.push(Kept { owner, id, json: made.body, sheet })
+          sheet = clients[Int(owner)].get("{path_of(made)}/sheet.csv").body
+          model.push(Kept { owner, made, sheet })
         }
         :delete_oldest(builder) => if model.first() is some(oldest) {
-          status = clients[Int(builder)].delete("/batches/{oldest.id}").status()
+          status = clients[Int(builder)].delete(path_of(oldest.made)).status()
           expect status == if oldest.owner == builder { 204 } else { 404 }
           if status == 204 { model.remove(0) }
         }
@@ -197,10 +160,10 @@ test "each batch stays as it was until its owner deletes it" (actions: Actions) 
         (client, own) = (clients[Int(builder)], model.filter(kept => kept.owner == builder))
         listed = client.get("/batches")
         ids = List.filled_by(listed.int_at("batches.size"), at => listed.text_at("batches.{at}.id"))
-        expect ids == own.reversed().map(kept => kept.id)
+        expect ids == own.reversed().map(kept => kept.made.text_at("id"))
         for kept in own {
-          expect client.get("/batches/{kept.id}").body == kept.json
-          expect client.get("/batches/{kept.id}/sheet.csv").body == kept.sheet
+          expect client.get(path_of(kept.made)).body == kept.made.body
+          expect client.get("{path_of(kept.made)}/sheet.csv").body == kept.sheet
         }
       }
     }
@@ -211,7 +174,7 @@ test "of three uploads at once, only one gets the last place in the quota" with 
   set_time_limit(2m)
   with_server(() => {
     (ann, form) = (sign_up("ann"), forms.encode(labeled("filter"), "1,10nF"))
-    oldest = "/batches/{send(ann, form).text_at("id")}"
+    oldest = path_of(send(ann, form))
     for _ in 1..499 { expect send(ann, form).status() == 201 }
     expect tasks.map_index(3, _ => send(ann, form).status()).sorted() == [201, 409, 409]
 
@@ -224,8 +187,7 @@ test "of three uploads at once, only one gets the last place in the quota" with 
 test "a bad upload is refused, and says why" with scenarios {
   with_server(() => {
     ann = sign_up("ann")
-    empty = upload(ann, labeled("filter"), "")
-    expect empty.status() == 400 and empty.text_at("field") == "measurements"
+    expect is_bad_field(upload(ann, labeled("filter"), ""), "measurements")
     expect upload(ann, labeled("filter"), "1,1\n".repeat(5001)).status() == 413
     expect upload(ann, labeled("filter"), "1".repeat(1 << 20)).status() == 413
     expect ann.post("/batches", "\{}").status() == 415
@@ -281,7 +243,7 @@ test "batches are listed in pages, newest first" with scenarios {
 test "when two requests delete the same batch, only one succeeds" with scenarios {
   with_server(() => {
     ann = sign_up("ann")
-    path = "/batches/{upload(ann, labeled("filter"), seven_parts).text_at("id")}"
+    path = path_of(upload(ann, labeled("filter"), seven_parts))
     expect sign_up("bo").delete(path).status() == 404
     statuses = simulate(only: [], () => tasks.map_index(2, _ => ann.delete(path).status()))
     expect statuses.has(204) and statuses.has(404)
@@ -299,7 +261,7 @@ test "whatever fails, an accepted batch is kept and a retry doesn't save it twic
     for i, reply in replies {
       retry = send(clients[i], form)
       if reply.end is :status(201) {
-        expect ann.get("/batches/{reply.text_at("id")}").body == reply.body
+        expect ann.get(path_of(reply)).body == reply.body
         expect retry.text_at("error") == "already_done"
       }
     }
@@ -349,24 +311,6 @@ test "an old session needs the password to delete the account" with scenarios {
   })
 }
 
-fn path_of(made: Reply) -> Text { "/batches/{made.text_at("id")}" }
-
-fn sheet_of(client: TestClient, made: Reply) -> List<Text> {
-  csv.rows(client.get("{path_of(made)}/sheet.csv").body, ',').map(row => row.join(","))
-}
-
-// One field of each item in one of a batch's lists.
-fn column(made: Reply, list: Str, field: Str) -> Text {
-  List.filled_by(made.int_at("{list}.size"), at => made.json_at("{list}.{at}.{field}")).join(" ")
-}
-
-// Each stage as the numbers of its C1 and its C2.
-fn pairs(made: Reply) -> List<(Int, Int)> {
-  List.filled_by(made.int_at("stages.size"), at => {
-    (made.int_at("stages.{at}.c1.part"), made.int_at("stages.{at}.c2.part"))
-  })
-}
-
 test "without stages_wanted, the most stages are built, and neither new field is shown"
     with scenarios {
   with_server(() => {
@@ -383,7 +327,7 @@ test "without stages_wanted, the most stages are built, and neither new field is
 
     refused =
       upload(ann, two_ends + [("stages_wanted", each("0", "2501", "1.5", "four"))], nine_parts)
-    expect refused.status() == 400 and refused.text_at("field") == "stages_wanted"
+    expect is_bad_field(refused, "stages_wanted")
   })
 }
 
@@ -469,10 +413,6 @@ test "a file adds parts to a chain, unless their numbers are used or carried" wi
     expect column(c, "set_aside", "reason") == `"repeated_number" "already_used" "repeated_number"`
     expect c.text_at("set_aside.0.text") == "" and c.json_at("set_aside.0.carried") == "true"
   })
-}
-
-fn is_refused_for(reply: Reply, later: Reply) -> Bool {
-  reply.status() == 409 and reply.text_at("message").contains(later.text_at("id"))
 }
 
 test "a batch that's drawn on can't be drawn on again or deleted, even after a crash"
@@ -736,10 +676,6 @@ test "batches in a chain may give their bands in different ways, and keep them a
     expect (sheet_of(ann, a), sheet_of(ann, b)) == sheets
     expect pairs(upload(ann, drawing_on(b), "10,9760")) == [(2, 10)]
   })
-}
-
-fn is_bad_field(reply: Reply, field: Str) -> Bool {
-  reply.status() == 400 and reply.text_at("field") == field
 }
 
 test "a bad percentage, two bands or no band is refused, and nothing is saved" with scenarios {
