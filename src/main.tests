@@ -9,12 +9,12 @@ import server/two_worlds
 import ./bags { Bag }
 import ./forms { Field }
 import ./scenes/builder {
-  column, drawing_on, four_parts, from_batch, is_bad_field, is_refused_for, labeled, log_in,
-  matched_to, nine_parts, no_band, nominals, pairs, path_of, send, seven_parts, sheet_of, sign_up,
-  two_ends, upload, wanting,
+  column, drawing_on, four_parts, from_batch, is_refused_for, labeled, log_in, matched_to,
+  nine_parts, nominals, pairs, path_of, send, seven_parts, sheet_of, sign_up, two_ends, upload,
+  wanting,
 }
 
-fn with_server(scenario: fn()) { scenarios.run(main, scenario) }
+pub fn with_server(scenario: fn()) { scenarios.run(main, scenario) }
 
 test "an upload is assigned to stages, and kept across a crash" with scenarios {
   with_server(() => {
@@ -184,17 +184,6 @@ test "of three uploads at once, only one gets the last place in the quota" with 
   })
 }
 
-test "a bad upload is refused, and says why" with scenarios {
-  with_server(() => {
-    ann = sign_up("ann")
-    expect is_bad_field(upload(ann, labeled("filter"), ""), "measurements")
-    expect upload(ann, labeled("filter"), "1,1\n".repeat(5001)).status() == 413
-    expect upload(ann, labeled("filter"), "1".repeat(1 << 20)).status() == 413
-    expect ann.post("/batches", "\{}").status() == 415
-    expect ann.get("/batches").int_at("batches.size") == 0
-  })
-}
-
 test "a batch is saved once for each idempotency key, even across a crash" with scenarios {
   with_server(() => {
     ann = sign_up("ann").with_header("idempotency-key", "k")
@@ -219,23 +208,6 @@ test "an idempotency key lasts for a day, and refuses a different upload too" wi
     wait(2h)
     expect upload(ann, labeled("first"), seven_parts).status() == 201
     expect ann.get("/batches").int_at("batches.size") == 2
-  })
-}
-
-test "batches are listed in pages, newest first" with scenarios {
-  with_server(() => {
-    ann = sign_up("ann")
-    for name in ["a", "b", "c"] {
-      expect upload(ann, labeled(name), seven_parts).status() == 201
-    }
-
-    first = ann.get("/batches?limit=2")
-    expect first.text_at("batches.0.name") == "c" and first.text_at("batches.1.name") == "b"
-    counts = ["stage", "leftover", "set_aside"].map(bin => first.int_at("batches.0.{bin}_count"))
-    expect counts[0] == 2 and counts[1] == 1 and counts[2] == 2
-
-    last = ann.get("/batches?limit=2&from={first.text_at("next")}")
-    expect last.text_at("batches.0.name") == "a" and last.json_at("next") == "null"
   })
 }
 
@@ -311,7 +283,7 @@ test "an old session needs the password to delete the account" with scenarios {
   })
 }
 
-test "without stages_wanted, the most stages are built, and neither new field is shown"
+test "without stages_wanted or from_batch, the most stages are built, and neither is shown"
     with scenarios {
   with_server(() => {
     ann = sign_up("ann")
@@ -324,10 +296,6 @@ test "without stages_wanted, the most stages are built, and neither new field is
       "status,stage,position,part,value_pf,line,reason,text,ratio,carried",
       "assigned,1,C1,1,9700.0,1,,,0.994872,",
     ]
-
-    refused =
-      upload(ann, two_ends + [("stages_wanted", each("0", "2501", "1.5", "four"))], nine_parts)
-    expect is_bad_field(refused, "stages_wanted")
   })
 }
 
@@ -448,21 +416,6 @@ test "deleting a batch frees the one before, and one of two requests at once get
     expect made.json_at("set_aside")
       == `[{"part":8,"value_pf":11000.0,"line":8,"text":"","reason":"out_of_tolerance",`
         + `"explanation":"The value is outside the nominal tolerance.","carried":true}]`
-  })
-}
-
-test "carried parts and the file's together number from 1 to 5,000" with scenarios {
-  set_time_limit(2m)
-  with_server(() => {
-    ann = sign_up("ann")
-    used_up = upload(ann, two_ends + [wanting(2)], four_parts)
-    expect upload(ann, drawing_on(used_up)).status() == 400
-    expect upload(ann, drawing_on(used_up), "part,value").status() == 400
-
-    one_left = upload(ann, drawing_on(used_up), "5,10000")
-    expect upload(ann, drawing_on(one_left), "?\n".repeat(5000)).status() == 413
-    full = upload(ann, drawing_on(one_left), "?\n".repeat(4999))
-    expect full.status() == 201 and upload(ann, drawing_on(full), "").int_at("leftovers.size") == 1
   })
 }
 
@@ -678,32 +631,6 @@ test "batches in a chain may give their bands in different ways, and keep them a
   })
 }
 
-test "a bad percentage, two bands or no band is refused, and nothing is saved" with scenarios {
-  with_server(() => {
-    ann = sign_up("ann")
-    for percent in ["100", "-1", "0.125", "one"] {
-      expect is_bad_field(upload(ann, matched_to(percent), nine_parts), "ratio_tolerance")
-    }
-
-    both: List<Field> = [("ratio_min", "0.99"), ("ratio_max", "1.01")]
-    for ends in [both[..1], both[1..], both[..]] {
-      expect is_bad_field(upload(ann, matched_to("1") + ends, nine_parts), "ratio_tolerance")
-    }
-
-    expect is_bad_field(upload(ann, no_band, nine_parts), "ratio_min")
-    expect ann.get("/batches").int_at("batches.size") == 0
-  })
-}
-
-test "a percentage's band may reach 1,000,000, and no further" with scenarios {
-  with_server(() => {
-    (ann, design) = (sign_up("ann"), nominals("1uF", "1pF"))
-    expect is_bad_field(upload(ann, matched_to("1") + design, "1,1uF\n2,1"), "ratio_tolerance")
-    made = upload(ann, matched_to("0") + design, "1,1uF\n2,1")
-    expect pairs(made) == [(1, 2)] and column(made, "stages", "ratio") == "1000000.000000"
-  })
-}
-
 // Part 5 has a spreadsheet's note, with line breaks in it.
 const noted_bag = """
   1,10000
@@ -801,44 +728,5 @@ test "spaces that are hard to see don't cost a part, unless they're among its di
     expect made.text_at("set_aside.0.reason") == "unreadable_value"
     expect made.text_at("set_aside.0.text") == lines[3]
       and sheet_of(ann, made)[4].contains(lines[3])
-  })
-}
-
-test "a `next` outlasts its batch, and sending back the last page's null is refused"
-    with scenarios {
-  with_server(() => {
-    ann = sign_up("ann")
-    made = ["a", "b", "c"].map(name => upload(ann, labeled(name), seven_parts))
-    first = ann.get("/batches?limit=2")
-    expect column(first, "batches", "name") == `"c" "b"`
-    for blank in ["", "%20"] {
-      expect ann.get("/batches?limit=2&from={blank}").body == first.body
-    }
-
-    expect ann.delete(path_of(made[1])).status() == 204
-    last = ann.get("/batches?limit=2&from={first.text_at("next")}")
-    expect column(last, "batches", "name") == `"a"` and last.json_at("next") == "null"
-    for bad in ["null", "zz"] { expect is_bad_field(ann.get("/batches?from={bad}"), "from") }
-  })
-}
-
-type Slip = other_text(Text) | cut_short(u8) | added_to(Text) | in_quotes | batch_id
-
-test "a `from` that isn't a whole `next` is refused, and never starts the list again" (slip: Slip)
-    with scenarios {
-  with_server(() => {
-    ann = sign_up("ann")
-    made = ["a", "b"].map(name => upload(ann, labeled(name), "1,10nF"))
-    next = ann.get("/batches?limit=1").text_at("next")
-    sent = match slip {
-      :other_text(text) => text + "x"
-      :cut_short(size) => Text(next.first_bytes(1 + size % (next.size - 1)))
-      :added_to(text) => next + text + "A"
-      :in_quotes => "\"{next}\""
-      :batch_id => made[1].text_at("id")
-    }
-
-    expect is_bad_field(ann.get("/batches?from={sent.percent_encode()}"), "from")
-    expect column(ann.get("/batches?from={next}"), "batches", "name") == `"a"`
   })
 }
