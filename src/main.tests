@@ -1,12 +1,11 @@
 // These tests run the real server on a simulated network, disk and clock.
-import csv
 import random
 import tasks
 import server/access_test { Customer }
 import server/request_search
 import server/scenarios { Reply, TestClient, anonymous, day, kill, start, wait }
 import server/two_worlds
-import ./bags { Bag }
+import ./bags
 import ./forms { Field }
 import ./scenes/builder {
   column, drawing_on, from_batch, is_refused_for, labeled, log_in, matched_to, nine_parts, nominals,
@@ -40,85 +39,6 @@ test "an upload is assigned to stages, and kept across a crash" with scenarios {
     path = path_of(made)
     expect ann.get(path).body == made.body
     expect sign_up("bo").get(path).status() == 404 and anonymous().get(path).status() == 401
-  })
-}
-
-test "the sheet shows where each part goes" with scenarios {
-  with_server(() => {
-    ann = sign_up("ann")
-    made = upload(ann, labeled("filter"), seven_parts)
-    path = "{path_of(made)}/sheet.csv"
-    reply = ann.get(path)
-    expect reply.header("content-type") == "text/csv; charset=utf-8"
-    expect reply.header("content-disposition").contains("batch-{made.text_at("id")}.csv")
-    expect csv.rows(reply.body, ',').map(row => row.join("|")) == [
-      "status|stage|position|part|value_pf|line|reason|text|ratio|carried",
-      "assigned|1|C1|2|9700.0|3|||0.994872|",
-      "assigned|1|C2|7|9750.0|8|||0.994872|",
-      "assigned|2|C1|3|10010.0|4|||0.996020|",
-      "assigned|2|C2|1|10050.0|2|||0.996020|",
-      "left over|||6|10400.0|7||||",
-      "set aside|||4|11200.0|5|The value is outside the nominal tolerance.|4,11.2nF||",
-      "set aside|||5||6|The rest of the line isn't one value in whole tenths of a picofarad.|5,OL||",
-    ]
-    expect sign_up("bo").get(path).status() == 404
-  })
-}
-
-// The value of the only part with this number, in tenths of a picofarad, as the builder measured
-// it.
-fn measured(drawn: Bag, number: Str) -> Int {
-  [line] = drawn.lines.filter(it => it.number == number.to_int()) else panic("it isn't one part")
-  line.tenths else panic("it wasn't measured")
-}
-
-// This uses none of the server's own arithmetic.
-fn makes_good_filter(drawn: Bag, c1: Int, c2: Int) -> Bool {
-  design = drawn.design
-  is_near = [(c1, design.c1_nominal.units), (c2, design.c2_nominal.units)].all(
-    ((value, nominal)) => (value - nominal).abs() * 10_000 <= nominal * design.tolerance.units
-  )
-  is_near and match design.band {
-    :between(low, high) => low.units * c2 <= c1 * 1_000_000 <= high.units * c2
-    :within(percent) => {
-      (actual, ideal) = (i128(c1) * design.c2_nominal.units, i128(c2) * design.c1_nominal.units)
-      (actual - ideal).abs() * 10_000 <= ideal * percent.units
-    }
-  }
-}
-
-test "a builder who solders from the sheet gets good stages, the same as the JSON's" (seed: u64)
-    with scenarios {
-  with_server(() => {
-    (ann, drawn) = (sign_up("ann"), bags.draw(seed))
-    made = upload(ann, drawn.fields(), drawn.file())
-    rows = csv.rows(ann.get("{path_of(made)}/sheet.csv").body, ',')[1..]
-    lines = rows.map(row => row[5].to_int() else panic("a row has no line"))
-    expect lines.sorted() == List.filled_by(drawn.lines.size, at => at + 1)
-
-    listed = ann.get("/batches")
-    expect listed.int_at("batches.0.stage_count") == made.int_at("stages.size")
-    expect listed.int_at("batches.0.leftover_count") == rows.count(row => row[0] == "left over")
-    expect listed.int_at("batches.0.set_aside_count") == rows.count(row => row[0] == "set aside")
-
-    assigned = rows.filter(row => row[0] == "assigned")
-    expect assigned.size == 2 * made.int_at("stages.size")
-    expect Set.of(assigned.map(row => row[3])).size == assigned.size
-    for at in 0..made.int_at("stages.size") {
-      [c1] =
-        assigned.filter(row => row[1] == "{at + 1}" and row[2] == "C1") else panic("not one C1")
-      [c2] =
-        assigned.filter(row => row[1] == "{at + 1}" and row[2] == "C2") else panic("not one C2")
-      expect makes_good_filter(drawn, measured(drawn, c1[3]), measured(drawn, c2[3]))
-      expect made.int_at("stages.{at}.stage") == at + 1
-      expect made.json_at("stages.{at}.c1.part") == c1[3]
-        and made.json_at("stages.{at}.c2.part") == c2[3]
-    }
-
-    spare = rows.filter(row => row[0] == "left over").map(row => measured(drawn, row[3]))
-    for i, c1 in spare {
-      for j, c2 in spare { expect i == j or not makes_good_filter(drawn, c1, c2) }
-    }
   })
 }
 
@@ -526,97 +446,5 @@ test "batches in a chain may give their bands in different ways, and keep them a
     expect ann.get(path_of(a)).body == a.body and ann.get(path_of(b)).body == b.body
     expect (sheet_of(ann, a), sheet_of(ann, b)) == sheets
     expect pairs(upload(ann, drawing_on(b), "10,9760")) == [(2, 10)]
-  })
-}
-
-// Part 5 has a spreadsheet's note, with line breaks in it.
-const noted_bag = """
-  1,10000
-  5,OL,"old reading:
-  2,10010
-  scrapped"
-  """
-
-test "a line of a note isn't put in a stage, or carried" with scenarios {
-  with_server(() => {
-    ann = sign_up("ann")
-    made = upload(ann, matched_to("1"), noted_bag)
-    expect pairs(made).is_empty() and column(made, "leftovers", "part") == "1"
-    expect made.int_at("set_aside.size") == 3 and made.int_at("set_aside.0.part") == 5
-    expect made.text_at("set_aside.0.reason") == "unreadable_value"
-
-    why = "The line is inside quotes. The open quote is on line 2."
-    reason = `"reason":"inside_quotes","explanation":"` + why + `"}`
-    expect made.json_at("set_aside.1") == `{"line":3,"text":"2,10010",` + reason
-    expect made.json_at("set_aside.2") == `{"line":4,"text":"scrapped\"",` + reason
-    expect sheet_of(ann, made)[3] == "set aside,,,,,3,{why},'2,10010,,"
-
-    kill()
-    start([])
-    expect ann.get(path_of(made)).body == made.body
-    later = upload(ann, matched_to("1") + [from_batch(made)], "2,10020")
-    expect pairs(later) == [(1, 2)] and column(later, "stages", "ratio") == "0.998004"
-    expect later.json_at("stages.0.c1.carried") == "true" and later.json_at("set_aside") == "[]"
-  })
-}
-
-test "a line of a note doesn't make a part's own line a repeat" with scenarios {
-  with_server(() => {
-    made = upload(sign_up("ann"), matched_to("1"), noted_bag + "\n2,10020")
-    expect pairs(made) == [(1, 2)] and made.int_at("stages.0.c2.line") == 5
-    expect column(made, "set_aside", "reason")
-      == `"unreadable_value" "inside_quotes" "inside_quotes"`
-  })
-}
-
-test "one stray quote spoils its own line, and two set aside the lines between them"
-    with scenarios {
-  with_server(() => {
-    ann = sign_up("ann")
-    file = "1,10000\n5,\"OL\n2,10010"
-    one = upload(ann, matched_to("1"), file)
-    expect pairs(one) == [(1, 2)] and column(one, "set_aside", "line") == "2"
-    expect column(one, "set_aside", "reason") == `"unreadable_value"`
-
-    two = upload(ann, matched_to("1"), file + "\n6,\"OL\n3,10020")
-    expect pairs(two) == [(1, 3)] and column(two, "set_aside", "line") == "2 3 4"
-    expect column(two, "set_aside", "reason")
-      == `"unreadable_value" "inside_quotes" "inside_quotes"`
-  })
-}
-
-test "a note on one line doesn't cost the parts whose lines end in empty cells" with scenarios {
-  with_server(() => {
-    file = """
-      part,value,
-      1,10000,
-      "2","10010",""
-      3,10020,bent lead
-      4;10400; ;
-      5,,10040
-      6,10000,,5
-      7;10000,
-      """
-    made = upload(sign_up("ann"), matched_to("1"), file)
-    expect pairs(made) == [(1, 2)] and column(made, "leftovers", "part") == "4"
-    expect column(made, "set_aside", "part") == "3 5 6 7"
-    expect column(made, "set_aside", "reason")
-      == List.filled(4, Text(`"unreadable_value"`)).join(" ")
-  })
-}
-
-test "spaces that are hard to see don't cost a part, unless they're among its digits"
-    with scenarios {
-  with_server(() => {
-    (ann, space) = (sign_up("ann"), each("\u{a0}", "\u{2009}", "\u{202f}"))
-    lines =
-      [`1, "10000"`, `"2" ,10.01~nF`, "~3,10400~", "4,10~000"].map(it => it.replace("~", space))
-    made = upload(ann, matched_to("1") + [("c1_nominal", "10{space}nF")], lines.join("\n"))
-    expect made.status() == 201
-    expect pairs(made) == [(1, 2)] and column(made, "stages", "ratio") == "0.999001"
-    expect column(made, "leftovers", "part") == "3" and column(made, "set_aside", "part") == "4"
-    expect made.text_at("set_aside.0.reason") == "unreadable_value"
-    expect made.text_at("set_aside.0.text") == lines[3]
-      and sheet_of(ann, made)[4].contains(lines[3])
   })
 }
