@@ -1,18 +1,18 @@
-// These tests run the real server on a simulated network, disk and clock.
-import random
+// These tests run the real server on a simulated network, disk and clock. They cover what it keeps
+// and who may do what. The folder scenes/ has a file of such tests for each other subject, and
+// their helpers are in scenes/builder.tests.
 import tasks
 import server/access_test { Customer }
 import server/request_search
-import server/scenarios { Reply, TestClient, anonymous, day, kill, start, wait }
+import server/scenarios { Reply, anonymous, day, kill, start, wait }
 import server/two_worlds
 import ./bags
 import ./forms
-import ./scenes/builder {
-  drawing_on, from_batch, is_refused_for, labeled, log_in, path_of, send, seven_parts, sign_up,
-  two_ends, upload, wanting,
-}
+import ./scenes/builder { drawing_on, labeled, log_in, path_of, send, seven_parts, sign_up, upload }
 
 pub fn with_server(scenario: fn()) { scenarios.run(main, scenario) }
+
+// What is kept, through crashes and retries.
 
 test "an upload is assigned to stages, and kept across a crash" with scenarios {
   with_server(() => {
@@ -89,20 +89,6 @@ test "each batch stays as it was until its owner deletes it" (actions: Actions) 
   })
 }
 
-test "of three uploads at once, only one gets the last place in the quota" with scenarios {
-  set_time_limit(2m)
-  with_server(() => {
-    (ann, form) = (sign_up("ann"), forms.encode(labeled("filter"), "1,10nF"))
-    oldest = path_of(send(ann, form))
-    for _ in 1..499 { expect send(ann, form).status() == 201 }
-    expect tasks.map_index(3, _ => send(ann, form).status()).sorted() == [201, 409, 409]
-
-    // The oldest wasn't dropped to make room, and other builders have quotas of their own.
-    expect send(sign_up("bo"), form).status() == 201
-    expect ann.delete(oldest).status() == 204 and send(ann, form).status() == 201
-  })
-}
-
 test "a batch is saved once for each idempotency key, even across a crash" with scenarios {
   with_server(() => {
     ann = sign_up("ann").with_header("idempotency-key", "k")
@@ -130,18 +116,6 @@ test "an idempotency key lasts for a day, and refuses a different upload too" wi
   })
 }
 
-// With `only: []` there are no faults, and just the order of the server's tasks changes.
-test "when two requests delete the same batch, only one succeeds" with scenarios {
-  with_server(() => {
-    ann = sign_up("ann")
-    path = path_of(upload(ann, labeled("filter"), seven_parts))
-    expect sign_up("bo").delete(path).status() == 404
-    statuses = simulate(only: [], () => tasks.map_index(2, _ => ann.delete(path).status()))
-    expect statuses.has(204) and statuses.has(404)
-    expect ann.get(path).status() == 404 and ann.get("{path}/sheet.csv").status() == 404
-  })
-}
-
 // This runs many times, each with a different crash, power loss, full disk or failed sync.
 test "whatever fails, an accepted batch is kept and a retry doesn't save it twice" with scenarios {
   with_server(() => {
@@ -160,6 +134,36 @@ test "whatever fails, an accepted batch is kept and a retry doesn't save it twic
     expect ann.get("/batches").int_at("batches.size") == 3
   })
 }
+
+// Requests at the same time.
+
+test "of three uploads at once, only one gets the last place in the quota" with scenarios {
+  set_time_limit(2m)
+  with_server(() => {
+    (ann, form) = (sign_up("ann"), forms.encode(labeled("filter"), "1,10nF"))
+    oldest = path_of(send(ann, form))
+    for _ in 1..499 { expect send(ann, form).status() == 201 }
+    expect tasks.map_index(3, _ => send(ann, form).status()).sorted() == [201, 409, 409]
+
+    // The oldest wasn't dropped to make room, and other builders have quotas of their own.
+    expect send(sign_up("bo"), form).status() == 201
+    expect ann.delete(oldest).status() == 204 and send(ann, form).status() == 201
+  })
+}
+
+// With `only: []` there are no faults, and just the order of the server's tasks changes.
+test "when two requests delete the same batch, only one succeeds" with scenarios {
+  with_server(() => {
+    ann = sign_up("ann")
+    path = path_of(upload(ann, labeled("filter"), seven_parts))
+    expect sign_up("bo").delete(path).status() == 404
+    statuses = simulate(only: [], () => tasks.map_index(2, _ => ann.delete(path).status()))
+    expect statuses.has(204) and statuses.has(404)
+    expect ann.get(path).status() == 404 and ann.get("{path}/sheet.csv").status() == 404
+  })
+}
+
+// Who may do what.
 
 // The tests that take this find each route by themselves.
 fn set_up_customer(name: Str) -> Customer {
@@ -199,105 +203,5 @@ test "an old session needs the password to delete the account" with scenarios {
     wait(day)
     expect ann.delete("/me").status() == 403
     expect ann.call("DELETE", "/me", `{"password":"ann password"}`).status() == 204
-  })
-}
-
-// A plain model of a chain's last batch. A piece is a line or a carried part, in picofarads.
-data Piece { number: Int, value: Int?, line: Int, carried: Bool }
-data Link { made: Reply, spare: List<Piece>, used: List<Int> }
-
-// The reason to set this piece aside at a tolerance of 5% from `nominal`, or "" if there is none.
-fn reason_for(piece: Piece, pieces: [Piece], used: [Int], nominal: Int) -> Text {
-  value = piece.value else return "unreadable_value"
-  if used.has(piece.number) { return "already_used" }
-  if pieces.count(other => other.number == piece.number) > 1 { return "repeated_number" }
-  if (value - nominal).abs() * 20 > nominal { "out_of_tolerance" } else { "" }
-}
-
-fn piece_at(made: Reply, path: Str) -> Piece {
-  shown = made.json_at(path)
-  Piece {
-    number: made.int_at("{path}.part"),
-    value: if shown.contains("value_pf") {
-      made.json_at("{path}.value_pf").trim_suffix(".0").to_int()
-    } else {
-      none
-    },
-    line: made.int_at("{path}.line"),
-    carried: shown.contains(`"carried":true`),
-  }
-}
-
-fn pieces_in(made: Reply, list: Str, field: Str = "") -> List<Piece> {
-  List.filled_by(made.int_at("{list}.size"), at => piece_at(made, "{list}.{at}{field}"))
-}
-
-// Uploads a few lines whose numbers often clash with the chain's, and checks where each part goes.
-fn extend_chain(ann: TestClient, last: Link?, edit rng: random.Rng) -> Link {
-  lines = List.filled_by(1 + rng.below(8), at => {
-    value: Int? = if rng.below(10) == 0 { none } else { 9_400 + 100 * rng.below(14) }
-    Piece { number: rng.below(30), value, line: at + 1, carried: false }
-  })
-
-  nominal = 9_800 + 400 * rng.below(2)
-  var fields = two_ends + [("c1_nominal", "{nominal}")]
-  var pieces = copy lines
-  var used = List<Int>()
-  if rng.below(2) == 0 { fields.push(wanting(1)) }
-  if last is some(link) {
-    fields.push(from_batch(link.made))
-    (pieces, used) = (link.spare + lines, link.used)
-  }
-
-  file = lines.map(it => "{it.number},{it.value.map(pf => "{pf}") else "OL"}").join("\n")
-  made = upload(ann, fields, file)
-  reason = Map.of(pieces, piece => (piece, reason_for(piece, pieces, used, nominal)))
-  (good, bad) =
-    (pieces.filter(it => reason.get(it) == ""), pieces.filter(it => reason.get(it) != ""))
-  expect pieces_in(made, "set_aside") == bad
-  for at, piece in bad {
-    expect reason.get(piece) == made.text_at("set_aside.{at}.reason")
-  }
-
-  staged = pieces_in(made, "stages", ".c1") + pieces_in(made, "stages", ".c2")
-  leftovers = good.filter(piece => not staged.has(piece))
-  expect pieces_in(made, "leftovers") == leftovers and staged.size + leftovers.size == good.size
-  used += staged.map(piece => piece.number)
-  expect Set.of(used).size == used.size
-
-  spare = leftovers + bad.filter(piece => reason.get(piece) == "out_of_tolerance")
-  Link {
-    made,
-    spare: spare.map(it => Piece { ..it, carried: true }).sorted_by(it => it.number),
-    used,
-  }
-}
-
-test "a chain that grows and shrinks uses no part twice, and loses none" (seed: u64)
-    with scenarios {
-  set_time_limit(2m)
-  with_server(() => {
-    ann = sign_up("ann")
-    var rng = random.new(seed), chain = List<Link>()
-    for _ in 0..12 {
-      match rng.below(6) {
-        0 => if chain.pop() is some(last) { expect ann.delete(path_of(last.made)).status() == 204 }
-        1 => {
-          kill()
-          start([])
-        }
-        else => chain.push(extend_chain(ann, chain.last(), edit rng))
-      }
-    }
-
-    for at, link in chain {
-      expect ann.get(path_of(link.made)).body == link.made.body
-      if at > 0 {
-        expect is_refused_for(ann.delete(path_of(chain[at - 1].made)), link.made)
-      }
-    }
-
-    expect ann.delete("/me").status() == 204
-    expect sign_up("ann").get("/batches").int_at("batches.size") == 0
   })
 }
