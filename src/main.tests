@@ -8,7 +8,9 @@ import server/scenarios { Reply, anonymous, day, kill, start, wait }
 import server/two_worlds
 import ./bags
 import ./forms
-import ./scenes/builder { drawing_on, labeled, log_in, path_of, send, seven_parts, sign_up, upload }
+import ./scenes/builder {
+  drawing_on, four_parts, labeled, log_in, path_of, send, seven_parts, sign_up, two_ends, upload,
+}
 
 pub fn with_server(scenario: fn()) { scenarios.run(main, scenario) }
 
@@ -204,4 +206,18 @@ test "an old session needs the password to delete the account" with scenarios {
     expect ann.delete("/me").status() == 403
     expect ann.call("DELETE", "/me", `{"password":"ann password"}`).status() == 204
   })
+}
+
+test "logging out ends a session, and logging in again finds the same batches" with scenarios {
+  with_server(() => {
+    ann = sign_up("ann")
+    expect upload(ann, two_ends, four_parts).status() == 201
+    listed = ann.get("/batches").body
+    expect ann.post("/logout", "").status() == 204 and ann.get("/batches").status() == 401
+    expect log_in("ann").get("/batches").body == listed
+  })
+}
+
+test "anyone may ask whether the server is up" with scenarios {
+  with_server(() => { expect anonymous().get("/healthz").status() == 200 })
 }

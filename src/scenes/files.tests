@@ -1,4 +1,4 @@
-// Files with notes, stray quotes, empty cells and odd spaces.
+// Files with notes, stray quotes, empty cells, odd spaces and bad part numbers.
 import server/scenarios { kill, start }
 import ../main { with_server }
 import ./builder { column, from_batch, matched_to, pairs, path_of, sheet_of, sign_up, upload }
@@ -92,5 +92,34 @@ test "spaces that are hard to see don't cost a part, unless they're among its di
     expect made.text_at("set_aside.0.reason") == "unreadable_value"
     expect made.text_at("set_aside.0.text") == lines[3]
       and sheet_of(ann, made)[4].contains(lines[3])
+  })
+}
+
+test "a line of empty cells is set aside, and a line of a no-break space is blank" with scenarios {
+  with_server(() => {
+    made = upload(sign_up("ann"), matched_to("1"), "1,10000\n,,\n\u{a0}\n2,10010")
+    expect pairs(made) == [(1, 2)] and made.int_at("stages.0.c2.line") == 4
+    expect column(made, "stages", "ratio") == "0.999001"
+    expect column(made, "set_aside", "line") == "2" and made.text_at("set_aside.0.text") == ",,"
+    expect made.text_at("set_aside.0.reason") == "unreadable_number"
+  })
+}
+
+test "a line whose number can't be read isn't a repeat" with scenarios {
+  with_server(() => {
+    made = upload(sign_up("ann"), matched_to("1"), "7 1040\n7,10000\n8,10010")
+    expect pairs(made) == [(7, 8)] and column(made, "set_aside", "line") == "1"
+    expect made.text_at("set_aside.0.reason") == "unreadable_number"
+  })
+}
+
+test "part numbers go from 0 to 999,999,999, and a line with a larger one shows its value"
+    with scenarios {
+  with_server(() => {
+    made = upload(sign_up("ann"), matched_to("1"), "0,10000\n999999999,10010\n1000000000,10020")
+    expect pairs(made) == [(0, 999_999_999)]
+    expect made.json_at("set_aside")
+      == `[{"value_pf":10020.0,"line":3,"text":"1000000000,10020","reason":"unreadable_number",`
+        + `"explanation":"The line's first cell isn't a part number."}]`
   })
 }

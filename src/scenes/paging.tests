@@ -1,7 +1,9 @@
 // The list of batches, and its pages.
 import server/scenarios
 import ../main { with_server }
-import ./builder { column, is_bad_field, labeled, path_of, seven_parts, sign_up, upload }
+import ./builder {
+  column, is_bad_field, labeled, matched_to, path_of, seven_parts, sign_up, upload,
+}
 
 test "batches are listed in pages, newest first" with scenarios {
   with_server(() => {
@@ -56,5 +58,34 @@ test "a `from` that isn't a whole `next` is refused, and never starts the list a
 
     expect is_bad_field(ann.get("/batches?from={sent.percent_encode()}"), "from")
     expect column(ann.get("/batches?from={next}"), "batches", "name") == `"a"`
+  })
+}
+
+test "a page has 50 batches, unless `limit` asks for 1 to 100" with scenarios {
+  with_server(() => {
+    ann = sign_up("ann")
+    ids = List.filled_by(51, _ => upload(ann, matched_to("1"), "1,10nF").json_at("id"))
+    newest_first = ids.reversed()
+    first = ann.get("/batches")
+    expect column(first, "batches", "id") == newest_first[..50].join(" ")
+    expect column(ann.get("/batches?from={first.text_at("next")}"), "batches", "id") == ids[0]
+    expect column(ann.get("/batches?limit=100"), "batches", "id") == newest_first.join(" ")
+    for limit in [0, 101] {
+      expect is_bad_field(ann.get("/batches?limit={limit}"), "limit")
+    }
+  })
+}
+
+test "another builder's `next` gives my first page" with scenarios {
+  with_server(() => {
+    (ann, bo) = (sign_up("ann"), sign_up("bo"))
+    for name in ["a", "b", "c"] {
+      expect upload(ann, labeled(name), "1,10nF").status() == 201
+      expect upload(bo, labeled(name), "1,10nF").status() == 201
+    }
+
+    page = ann.get("/batches?limit=2&from={bo.get("/batches?limit=2").text_at("next")}")
+    expect column(page, "batches", "name") == `"c" "b"`
+    expect page.body == ann.get("/batches?limit=2").body
   })
 }
