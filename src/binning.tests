@@ -1,13 +1,7 @@
 import ./bags
 import ./measurements
+import ./samples { matched_1nf }
 import ./units
-
-const matched = Design {
-  c1_nominal: 1000,
-  c2_nominal: 1000,
-  tolerance: 5,
-  band: :between(0.99, 1.01),
-}
 
 // The part numbers in the stages and among the leftovers, and the lines that are set aside.
 fn binned(design: Design, file: Str) -> Text {
@@ -18,15 +12,15 @@ fn binned(design: Design, file: Str) -> Text {
 
 test "an unsorted bag goes into stages, leftovers and parts set aside" {
   file = "1,1040\n2,1018\n3,1000\n4,1100\n5,1009.1\n6,OL\n7,1009\n8,960"
-  expect binned(matched, file) == "[(3, 7), (5, 2)] [1, 8] [4, 6]"
+  expect binned(matched_1nf, file) == "[(3, 7), (5, 2)] [1, 8] [4, 6]"
 }
 
 test "two parts that match each other are still set aside if they're out of tolerance" {
-  expect binned(matched, "1,1050\n2,1050.1\n3,1050.1") == "[] [1] [2, 3]"
+  expect binned(matched_1nf, "1,1050\n2,1050.1\n3,1050.1") == "[] [1] [2, 3]"
 }
 
 test "a mixed bag builds a design with two nominal values" {
-  unequal = Design { ..matched, c1_nominal: 2200, band: :between(2.19, 2.21) }
+  unequal = Design { ..matched_1nf, c1_nominal: 2200, band: :between(2.19, 2.21) }
   expect binned(unequal, "1,1nF\n2,2.2nF\n3,1.04nF\n4,2.15nF\n5,1.5nF") == "[(2, 1)] [3, 4] [5]"
 }
 
@@ -73,12 +67,12 @@ test "each stage has the order with less error, and on a tie the smaller part is
 }
 
 test "bins that would spoil a filter don't suit their design" {
-  bins = sort_into_bins(matched, measurements.read_file("1,1000\n2,1005\n3,1040\n4,OL"))
+  bins = sort_into_bins(matched_1nf, measurements.read_file("1,1000\n2,1005\n3,1040\n4,OL"))
   (stage, spare, aside) = (bins.stages[0], bins.leftovers[0], bins.set_aside[0])
-  expect bins.suits(matched)
+  expect bins.suits(matched_1nf)
 
-  expect not bins.suits(Design { ..matched, band: :between(1, 1.01) })
-  expect not bins.suits(Design { ..matched, tolerance: 0.4 })
+  expect not bins.suits(Design { ..matched_1nf, band: :between(1, 1.01) })
+  expect not bins.suits(Design { ..matched_1nf, tolerance: 0.4 })
   spoiled = each(
     Bins { ..bins, stages: [stage, stage] },
     Bins { ..bins, stages: [Stage { c1: stage.c1, c2: stage.c1 }] },
@@ -89,10 +83,10 @@ test "bins that would spoil a filter don't suit their design" {
       set_aside: [SetAside { ..aside, reading: Reading { ..aside.reading, number: 1 } }],
     },
   )
-  expect not spoiled.suits(matched)
+  expect not spoiled.suits(matched_1nf)
 }
 
-expect binned(matched, "") == "[] [] []"
+expect binned(matched_1nf, "") == "[] [] []"
 
 test "any design and readings give as many stages as are wanted, or else the most" (
   design: Design,

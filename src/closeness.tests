@@ -1,9 +1,6 @@
 import big
-import ./units { Capacitance, Ratio }
-
-fn band(low: Ratio, high: Ratio) -> Design {
-  Design { c1_nominal: 1000, c2_nominal: 1000, tolerance: 99, band: :between(low, high) }
-}
+import ./samples { band }
+import ./units { Capacitance }
 
 fn part_of(value: Capacitance) -> Part { Part { line: 1, number: 1, value } }
 

@@ -1,29 +1,23 @@
 import bytes
-
-const matched = Design {
-  c1_nominal: 1000,
-  c2_nominal: 1000,
-  tolerance: 5,
-  band: :between(0.99, 1.01),
-}
+import ./samples { matched_1nf }
 
 test "both ends of the tolerance are inside it, and the next tenth isn't" {
-  expect matched.can_use(950) and matched.can_use(1050)
-  expect not matched.can_use(949.9) and not matched.can_use(1050.1)
+  expect matched_1nf.can_use(950) and matched_1nf.can_use(1050)
+  expect not matched_1nf.can_use(949.9) and not matched_1nf.can_use(1050.1)
 }
 
 test "both ends of the band are inside it, and the next tenth isn't" {
-  expect matched.fits(990, 1000) and matched.fits(1010, 1000)
-  expect not matched.fits(989.9, 1000) and not matched.fits(1010.1, 1000)
+  expect matched_1nf.fits(990, 1000) and matched_1nf.fits(1010, 1000)
+  expect not matched_1nf.fits(989.9, 1000) and not matched_1nf.fits(1010.1, 1000)
 }
 
 test "a ratio that would round into the band is outside it" {
   // 1010.1 / 1000.1 is 1.009999, and 1009.9 / 999.9 is 1.010001.
-  expect matched.fits(1010.1, 1000.1) and not matched.fits(1009.9, 999.9)
+  expect matched_1nf.fits(1010.1, 1000.1) and not matched_1nf.fits(1009.9, 999.9)
 }
 
 test "each position has its own nominal value" {
-  unequal = Design { ..matched, c1_nominal: 2200, band: :between(0.1, 10) }
+  unequal = Design { ..matched_1nf, c1_nominal: 2200, band: :between(0.1, 10) }
   expect unequal.fits(2200, 1000)
   expect not unequal.fits(1000, 2200) and not unequal.fits(1000, 1000)
   expect unequal.can_use(2200) and unequal.can_use(1000) and not unequal.can_use(1500)
@@ -43,14 +37,20 @@ test "the largest values don't overflow" {
 }
 
 test "a percentage reaches that far from the nominal values' ratio, and includes both ends" {
-  design = Design { ..matched, c1_nominal: 22_000, c2_nominal: 10_000, band: :within(1) }
+  design = Design { ..matched_1nf, c1_nominal: 22_000, c2_nominal: 10_000, band: :within(1) }
   expect design.fits(21_780, 10_000) and design.fits(22_220, 10_000)
   expect not design.fits(21_779.9, 10_000) and not design.fits(22_220.1, 10_000)
 }
 
 test "a percentage's ends aren't rounded to millionths, inwards or outwards" {
   // The ends are 0.32666... and 0.34, and a tenth moves the ratio by far less than a millionth.
-  design = Design { ..matched, c1_nominal: 10_000_000, c2_nominal: 30_000_000, band: :within(2) }
+  design = Design {
+    ..matched_1nf,
+    c1_nominal: 10_000_000,
+    c2_nominal: 30_000_000,
+    band: :within(2),
+  }
+
   expect design.fits(9_800_000, 30_000_000) and not design.fits(9_799_999.9, 30_000_000)
 
   exact = Design { ..design, band: :within(0) }

@@ -1,10 +1,6 @@
 import random
-import ./units { Capacitance, Ratio }
-
-// Any value from 10 to 1990 pF is within this design's tolerance.
-fn band(low: Ratio, high: Ratio) -> Design {
-  Design { c1_nominal: 1000, c2_nominal: 1000, tolerance: 99, band: :between(low, high) }
-}
+import ./samples { band }
+import ./units { Capacitance }
 
 fn bag(values: [Capacitance]) -> List<Part> {
   List.filled_by(values.size, i => Part { line: i + 1, number: i + 1, value: values[i] })

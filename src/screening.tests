@@ -1,15 +1,9 @@
 import ./measurements
-
-const matched = Design {
-  c1_nominal: 1000,
-  c2_nominal: 1000,
-  tolerance: 5,
-  band: :between(0.99, 1.01),
-}
+import ./samples { matched_1nf }
 
 // The numbers of the usable parts, and the line and reason of each reading that's set aside.
 fn screened(file: Str, used: [PartNumber] = []) -> (List<Int>, List<(Int, Reason)>) {
-  result = screen(matched, measurements.read_file(file), Set.of(used))
+  result = screen(matched_1nf, measurements.read_file(file), Set.of(used))
   (
     result.parts.map(part => Int(part.number)),
     result.set_aside.map(it => (it.reading.line, it.reason)),

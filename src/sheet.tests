@@ -1,18 +1,11 @@
 import ./bags
 import ./binning
-import ./design { Design }
 import ./measurements
-
-const matched = Design {
-  c1_nominal: 100,
-  c2_nominal: 100,
-  tolerance: 5,
-  band: :between(0.99, 1.01),
-}
+import ./samples { matched_100pf }
 
 // The sheet's rows, after its header.
 fn rows_for(file: Str) -> List<List<Text>> {
-  var sheet = of(binning.sort_into_bins(matched, measurements.read_file(file)))
+  var sheet = of(binning.sort_into_bins(matched_100pf, measurements.read_file(file)))
   csv.rows(sheet.take_text(), ',')[1..]
 }
 
@@ -77,7 +70,7 @@ test "the sheet has each stage's number and its parts in their positions, and th
 test "a carried part is marked in every bin" {
   readings = measurements.read_file("1,100\n2,100\n3,104\n4,96\n5,200\n6,200")
     .map(reading => measurements.Reading { ..reading, carried: reading.line % 2 == 1 })
-  var sheet = of(binning.sort_into_bins(matched, readings))
+  var sheet = of(binning.sort_into_bins(matched_100pf, readings))
   marks = csv.rows(sheet.take_text(), ',')[1..].map(row => "{row[3]}:{row[9]}")
   expect marks.join(" ") == "1:yes 2: 3:yes 4: 5:yes 6:"
 }

@@ -5,6 +5,7 @@ import codec
 import csv
 import ./carrying
 import ./measurements
+import ./samples { equal_100pf }
 import ./sheet
 
 // Returns whether the rules let `user_id` make this edit, starting from a State in which Ann has
@@ -28,7 +29,7 @@ fn batch_of(
   from_batch: Text? = none,
   file: Str = "",
 ) -> Private<Batch> {
-  design = Design { c1_nominal: 100, c2_nominal: 100, tolerance: 5, band: :between(1, 1) }
+  design = equal_100pf
   upload = Upload {
     name,
     target_q: none,

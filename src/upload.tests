@@ -1,4 +1,5 @@
 import ./forms { Field }
+import ./samples { matched_1nf }
 
 const good_fields: List<Field> = [
   ("c1_nominal", "1nF"),
@@ -20,11 +21,9 @@ fn refusal(changes: [Field], file: Str? = "1,1000", more_files: [Field] = []) ->
 }
 
 test "C2 has C1's nominal value, unless it's given" {
-  matched = Design { c1_nominal: 1000, c2_nominal: 1000, tolerance: 5, band: :between(0.99, 1.01) }
-
-  expect upload_with([]).design == matched
-  expect upload_with([("c2_nominal", "")]).design == matched
-  expect upload_with([("c2_nominal", "470")]).design == Design { ..matched, c2_nominal: 470 }
+  expect upload_with([]).design == matched_1nf
+  expect upload_with([("c2_nominal", "")]).design == matched_1nf
+  expect upload_with([("c2_nominal", "470")]).design == Design { ..matched_1nf, c2_nominal: 470 }
 }
 
 test "any design is read from the form as it was written" (design: Design) {

@@ -1,7 +1,7 @@
 import ./bags
 import ./binning
-import ./design { Design }
 import ./measurements
+import ./samples { equal_100pf }
 import ./upload { Upload }
 
 fn json_for(part: Part) -> Text {
@@ -41,7 +41,7 @@ test "the JSON has each stage's number and its parts in their positions, and the
 }
 
 test "a carried part is marked in every bin, and the others lack that key" {
-  design = Design { c1_nominal: 100, c2_nominal: 100, tolerance: 5, band: :between(1, 1) }
+  design = equal_100pf
   readings = measurements.read_file("1,100\n2,100\n3,104\n4,96\n5,200\n6,200")
     .map(reading => measurements.Reading { ..reading, carried: reading.line % 2 == 1 })
   upload = Upload { name: "", target_q: none, design, readings }
