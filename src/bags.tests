@@ -1,11 +1,11 @@
 // Draws bags of parts for other tests. Values drawn from the types alone would almost never make a
 // stage.
 import random
-import ./binning
 import ./design { Design }
 import ./forms { Field }
 import ./measurements
 import ./pairing { Stage }
+import ./samples { bins_of }
 import ./units { Capacitance, Hundredths, Millionths, Picofarads }
 
 // A line of the file, and what the builder meant by it.
@@ -84,7 +84,7 @@ pub fn ratio(stage: Stage) -> Text {
 test "drawn bags have stages in both orders, two-digit stage numbers, and every other bin" {
   all_bins = List.filled_by(50, seed => {
     bag = draw(u64(seed))
-    binning.sort_into_bins(bag.design, measurements.read_file(bag.file()))
+    bins_of(bag.design, measurements.read_file(bag.file()))
   })
 
   stages = all_bins.flat_map(bins => bins.stages)

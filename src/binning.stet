@@ -137,8 +137,8 @@ pub spec fn is_sorting_of(
 pub fn sort_into_bins(
   design: Design,
   readings: [Reading],
-  wanted: StageCount? = none,
-  used: Used = Set(),
+  wanted: StageCount?,
+  used: Used,
 ) -> Bins {
   claim is_sorting_of(design, readings, used, wanted, result)
 

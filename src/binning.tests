@@ -1,11 +1,11 @@
 import ./bags
 import ./measurements
-import ./samples { matched_1nf }
+import ./samples { bins_of, matched_1nf }
 import ./units
 
 // The part numbers in the stages and among the leftovers, and the lines that are set aside.
 fn binned(design: Design, file: Str) -> Text {
-  bins = sort_into_bins(design, measurements.read_file(file))
+  bins = bins_of(design, measurements.read_file(file))
   stages = bins.stages.map(stage => (stage.c1.number, stage.c2.number))
   "{stages} {bins.leftovers.map(part => part.number)} {bins.set_aside.map(it => it.reading.line)}"
 }
@@ -28,14 +28,14 @@ test "any design and readings give bins that can be saved" (
   design: Design,
   readings: List<Reading>,
 ) {
-  expect sort_into_bins(design, readings).suits(design)
+  expect bins_of(design, readings).suits(design)
 }
 
 test "stages are in order of their smaller value, and the rest are in the file's order" (
   seed: u64,
 ) {
   bag = bags.draw(seed)
-  bins = sort_into_bins(bag.design, measurements.read_file(bag.file()))
+  bins = bins_of(bag.design, measurements.read_file(bag.file()))
   expect bins.stages.map(stage => min(stage.c1.value.units, stage.c2.value.units)).is_sorted()
   expect bins.leftovers.map(part => part.line).is_sorted()
   expect bins.set_aside.map(aside => aside.reading.line).is_sorted()
@@ -58,7 +58,7 @@ test "each stage has the order with less error, and on a tie the smaller part is
   }
 
   file = List.filled_by(values.size, at => "{at},{bags.picofarads(values[at])}").join("\n")
-  for stage in sort_into_bins(design, measurements.read_file(file), wanted).stages {
+  for stage in bins_of(design, measurements.read_file(file), wanted).stages {
     (c1, c2) = (stage.c1.value.units, stage.c2.value.units)
     error = (100 * c1 - middle_percent * c2).abs() * c1
     swapped = (100 * c2 - middle_percent * c1).abs() * c2
@@ -67,7 +67,7 @@ test "each stage has the order with less error, and on a tie the smaller part is
 }
 
 test "bins that would spoil a filter don't suit their design" {
-  bins = sort_into_bins(matched_1nf, measurements.read_file("1,1000\n2,1005\n3,1040\n4,OL"))
+  bins = bins_of(matched_1nf, measurements.read_file("1,1000\n2,1005\n3,1040\n4,OL"))
   (stage, spare, aside) = (bins.stages[0], bins.leftovers[0], bins.set_aside[0])
   expect bins.suits(matched_1nf)
 
@@ -93,15 +93,15 @@ test "any design and readings give as many stages as are wanted, or else the mos
   readings: List<Reading>,
   wanted: StageCount,
 ) {
-  bins = sort_into_bins(design, readings, wanted)
+  bins = bins_of(design, readings, wanted)
   expect bins.suits(design)
-  expect bins.stages.size == min(Int(wanted), sort_into_bins(design, readings).stages.size)
+  expect bins.stages.size == min(Int(wanted), bins_of(design, readings).stages.size)
 }
 
 test "the closest stages of a drawn bag are in order of their smaller value too" (seed: u64) {
   (bag, wanted) = (bags.draw(seed), each(1, 4, 2500))
   readings = measurements.read_file(bag.file())
-  stages = sort_into_bins(bag.design, readings, wanted).stages
-  expect stages.size == min(wanted, sort_into_bins(bag.design, readings).stages.size)
+  stages = bins_of(bag.design, readings, wanted).stages
+  expect stages.size == min(wanted, bins_of(bag.design, readings).stages.size)
   expect stages.map(stage => min(stage.c1.value.units, stage.c2.value.units)).is_sorted()
 }

@@ -1,11 +1,10 @@
 import ./bags
-import ./binning
 import ./measurements
-import ./samples { matched_100pf }
+import ./samples { bins_of, matched_100pf }
 
 // The sheet's rows, after its header.
 fn rows_for(file: Str) -> List<List<Text>> {
-  var sheet = of(binning.sort_into_bins(matched_100pf, measurements.read_file(file)))
+  var sheet = of(bins_of(matched_100pf, measurements.read_file(file)))
   csv.rows(sheet.take_text(), ',')[1..]
 }
 
@@ -44,7 +43,7 @@ test "the sheet has each stage's number and its parts in their positions, and th
   seed: u64,
 ) {
   bag = bags.draw(seed)
-  bins = binning.sort_into_bins(bag.design, measurements.read_file(bag.file()))
+  bins = bins_of(bag.design, measurements.read_file(bag.file()))
   var expected: List<Text> = ["status|stage|position|part|value_pf|line|reason|text|ratio|carried"]
   var number = 0
   for stage in bins.stages {
@@ -70,7 +69,7 @@ test "the sheet has each stage's number and its parts in their positions, and th
 test "a carried part is marked in every bin" {
   readings = measurements.read_file("1,100\n2,100\n3,104\n4,96\n5,200\n6,200")
     .map(reading => measurements.Reading { ..reading, carried: reading.line % 2 == 1 })
-  var sheet = of(binning.sort_into_bins(matched_100pf, readings))
+  var sheet = of(bins_of(matched_100pf, readings))
   marks = csv.rows(sheet.take_text(), ',')[1..].map(row => "{row[3]}:{row[9]}")
   expect marks.join(" ") == "1:yes 2: 3:yes 4: 5:yes 6:"
 }

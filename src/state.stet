@@ -43,7 +43,7 @@ pub spec fn is_sorting_for(upload: Upload, stock: Stock, bins: Bins) -> Bool {
   )
 }
 
-pub fn Batch.new(upload: Upload, bins: Bins, created_at: Moment, stock: Stock = Stock {}) -> Batch {
+pub fn Batch.new(upload: Upload, bins: Bins, created_at: Moment, stock: Stock) -> Batch {
   // A batch doesn't keep its file, so the rules that need it are proved here, of every caller.
   proved require is_sorting_for(upload, stock, bins)
   claim result.design == upload.design and result.bins == bins

@@ -5,7 +5,7 @@ import codec
 import csv
 import ./carrying
 import ./measurements
-import ./samples { equal_100pf }
+import ./samples { batch_of, equal_100pf }
 import ./sheet
 
 // Returns whether the rules let `user_id` make this edit, starting from a State in which Ann has
@@ -23,40 +23,26 @@ fn is_allowed_from(before: State, user_id: Str, make_edit: fn(edit State)) -> Bo
   tx.broken_rule is none
 }
 
-fn batch_of(
-  owner: Str,
-  name: BatchName,
-  from_batch: Text? = none,
-  file: Str = "",
-) -> Private<Batch> {
-  design = equal_100pf
-  upload = Upload {
-    name,
-    target_q: none,
-    design,
-    from_batch,
-    readings: measurements.read_file(file),
-  }
-
-  Private(owner, Batch(upload, binning.sort_into_bins(design, upload.readings), Moment.epoch()))
+fn row_of(owner: Str, name: BatchName, from_batch: Text? = none, file: Str = "") -> Private<Batch> {
+  Private(owner, batch_of(equal_100pf, measurements.read_file(file), name, from_batch))
 }
 
 fn add_batch(edit state: State, owner: Str, number: Int) {
-  state.batches.put((owner, "{number}"), batch_of(owner, "filter"))
+  state.batches.put((owner, "{number}"), row_of(owner, "filter"))
 }
 
 test "a builder can add and remove only their own batches" {
   expect is_allowed("ann", state => state.batches.remove(("ann", "0")))
   expect not is_allowed("bo", state => state.batches.remove(("ann", "0")))
-  expect not is_allowed("bo", state => state.batches.insert(("ann", "1"), batch_of("bo", "x")))
+  expect not is_allowed("bo", state => state.batches.insert(("ann", "1"), row_of("bo", "x")))
 }
 
 test "a batch belongs to the builder who uploaded it" {
-  expect not is_allowed("bo", state => state.batches.insert(("bo", "1"), batch_of("ann", "x")))
+  expect not is_allowed("bo", state => state.batches.insert(("bo", "1"), row_of("ann", "x")))
 }
 
 test "a saved batch never changes" {
-  expect not is_allowed("ann", state => state.batches.put(("ann", "0"), batch_of("ann", "other")))
+  expect not is_allowed("ann", state => state.batches.put(("ann", "0"), row_of("ann", "other")))
 }
 
 test "a builder has at most 500 batches" {
@@ -73,7 +59,7 @@ test "a removed member's batches are deleted, and nobody else's are" {
 
 // Adds one of Ann's batches, as a route would if it forgot which parts were used.
 fn add_link(edit state: State, id: Str, source: Text?, file: Str = "") {
-  state.batches.insert(("ann", id), batch_of("ann", "filter", source, file))
+  state.batches.insert(("ann", id), row_of("ann", "filter", source, file))
 }
 
 fn chain_of_two() -> State {
@@ -108,8 +94,8 @@ test "a batch draws on a saved one, which then stays" {
 
 test "only one batch draws on a batch" {
   state = chain_of_two()
-  expect state.batches.has_conflict(("ann", "c"), batch_of("ann", "filter", "a"))
-  expect not state.batches.has_conflict(("ann", "c"), batch_of("ann", "filter", "b"))
+  expect state.batches.has_conflict(("ann", "c"), row_of("ann", "filter", "a"))
+  expect not state.batches.has_conflict(("ann", "c"), row_of("ann", "filter", "b"))
 }
 
 // What an earlier release saved for 11nF and 10nF, with `tolerance` 10 and `ratio_tolerance` 20.

@@ -12,8 +12,8 @@ pub data Upload {
   name: BatchName,
   target_q: Ratio?,
   design: Design,
-  stages_wanted: StageCount? = none,
-  from_batch: Text? = none,
+  stages_wanted: StageCount?,
+  from_batch: Text?,
   readings: List<Reading>,
 }
 

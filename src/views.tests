@@ -1,8 +1,6 @@
 import ./bags
-import ./binning
 import ./measurements
-import ./samples { equal_100pf }
-import ./upload { Upload }
+import ./samples { batch_of, equal_100pf }
 
 fn json_for(part: Part) -> Text {
   value = bags.picofarads(part.value.units)
@@ -11,10 +9,8 @@ fn json_for(part: Part) -> Text {
 
 test "the JSON has each stage's number and its parts in their positions, and the rest" (seed: u64) {
   bag = bags.draw(seed)
-  readings = measurements.read_file(bag.file())
-  bins = binning.sort_into_bins(bag.design, readings)
-  upload = Upload { name: "", target_q: none, design: bag.design, readings }
-  sent = json.parse(json.encode(whole("id", Batch(upload, bins, Moment.epoch()))))
+  batch = batch_of(bag.design, measurements.read_file(bag.file()))
+  (bins, sent) = (batch.bins, json.parse(json.encode(whole("id", batch))))
 
   var stages = List<(Int, Text, Text)>()
   for stage in sent.at("stages").items() {
@@ -41,12 +37,9 @@ test "the JSON has each stage's number and its parts in their positions, and the
 }
 
 test "a carried part is marked in every bin, and the others lack that key" {
-  design = equal_100pf
   readings = measurements.read_file("1,100\n2,100\n3,104\n4,96\n5,200\n6,200")
     .map(reading => measurements.Reading { ..reading, carried: reading.line % 2 == 1 })
-  upload = Upload { name: "", target_q: none, design, readings }
-  bins = binning.sort_into_bins(design, readings)
-  sent = json.encode(whole("id", Batch(upload, bins, Moment.epoch())))
+  sent = json.encode(whole("id", batch_of(equal_100pf, readings)))
   expect sent.count("carried") == 3 and sent.contains(`tolerance.","carried":true},{"part":6,`)
   expect sent.contains(`"line":1,"carried":true}`) and sent.contains(`"line":3,"carried":true}`)
 }
