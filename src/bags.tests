@@ -4,8 +4,8 @@ import random
 import ./design { Design }
 import ./forms { Field }
 import ./measurements
-import ./pairing { Stage }
 import ./samples { bins_of }
+import ./stage { Stage }
 import ./units { Capacitance, Hundredths, Millionths, Picofarads }
 
 // A line of the file, and what the builder meant by it.

@@ -4,8 +4,9 @@ part proofs/binning
 import ./closeness { all_beat, is_in_best_order, is_worst_of }
 import ./design { Design, is_good_stage, is_usable }
 import ./measurements { Reading }
-import ./pairing { Stage, StageCount, can_build, holds_number, uses_no_part_twice }
+import ./pairing { StageCount, can_build, uses_no_part_twice }
 import ./screening { Part, SetAside, Used, applies, is_read_from }
+import ./stage { Stage, holds_number }
 
 const part_number_count = 1_000_000_000
 

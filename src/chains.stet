@@ -6,8 +6,8 @@ import ./access { Viewer }
 import ./binning { is_staged }
 import ./carrying { Stock, are_carried_from }
 import ./measurements { PartNumber }
-import ./pairing { Stage, holds_number }
 import ./screening { Used }
+import ./stage { Stage, holds_number }
 import ./state { Batch, State }
 import ./upload { Upload }
 

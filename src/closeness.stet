@@ -1,7 +1,7 @@
 // Compares stages by their error, which is the exact distance of C1/C2 from the band's middle.
 import ./design { Design, is_good_stage }
-import ./pairing { Stage }
 import ./screening { Part }
+import ./stage { Stage }
 
 // The error is this divided by C2, and by 2,000,000 or by C2's nominal value. Values are in tenths
 // of a picofarad.

@@ -1,12 +1,6 @@
 import big
-import ./samples { band }
+import ./samples { band, part_of, stage_of }
 import ./units { Capacitance }
-
-fn part_of(value: Capacitance) -> Part { Part { line: 1, number: 1, value } }
-
-fn stage_of(c1: Capacitance, c2: Capacitance) -> Stage {
-  Stage { c1: part_of(c1), c2: part_of(c2) }
-}
 
 test "an error is measured from the band's middle, on either side" {
   design = band(0.99, 1.03)

@@ -8,8 +8,8 @@ import bitset { BitSet }
 import ./closeness { in_best_order, is_below_middle, is_closer, is_in_best_order }
 import ./design { Design }
 import ./matching { Role }
-import ./pairing { Stage }
 import ./screening { Part }
+import ./stage { Stage }
 
 // If there are fewer stages than were wanted, `roles` shows that there can't be more.
 // `closer_roles` shows that there would be fewer if each had less error than the worst of these.

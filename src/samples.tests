@@ -1,11 +1,13 @@
-// Designs, bins and batches that several test files use.
+// Designs, stages, bins and batches that several test files use.
 import ./binning { Bins }
 import ./carrying { Stock }
 import ./design { Design }
 import ./measurements { Reading }
 import ./pairing { StageCount }
+import ./screening { Part }
+import ./stage { Stage }
 import ./state { Batch }
-import ./units { Ratio }
+import ./units { Capacitance, Ratio }
 import ./upload { BatchName, Upload }
 
 // These two pair parts that are within 1% of each other.
@@ -24,6 +26,13 @@ pub const equal_100pf = Design { ..matched_100pf, band: :between(1, 1) }
 // Any value from 10 to 1990 pF is within this design's tolerance, so only the band matters.
 pub fn band(low: Ratio, high: Ratio) -> Design {
   Design { ..matched_1nf, tolerance: 99, band: :between(low, high) }
+}
+
+// For a test in which only the values matter.
+pub fn part_of(value: Capacitance) -> Part { Part { line: 1, number: 1, value } }
+
+pub fn stage_of(c1: Capacitance, c2: Capacitance) -> Stage {
+  Stage { c1: part_of(c1), c2: part_of(c2) }
 }
 
 // Sorts readings of which no earlier batch has used any.

@@ -1,8 +1,8 @@
 // A batch as a CSV sheet for the bench, with one row for each part.
 import csv
 import ./binning { Bins }
-import ./pairing { Stage, is_ratio_of }
 import ./screening { Part, SetAside }
+import ./stage { Stage, is_ratio_of }
 import ./units { Millionths }
 
 const header: List<Text> = [

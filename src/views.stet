@@ -2,8 +2,8 @@
 // clients by accident.
 import json { Json }
 import ./design { Band }
-import ./pairing { is_ratio_of }
 import ./screening { Part, Reason, SetAside }
+import ./stage { is_ratio_of }
 import ./state { Batch }
 import ./units { Capacitance, Millionths, Percent, Ratio }
 
