@@ -1,4 +1,5 @@
-// Compares stages by their error, which is the exact distance of C1/C2 from the band's middle.
+// Compares stages by their error, which is the exact distance of C1/C2 from the band's middle,
+// and puts each stage's parts in the order with less.
 import ./design { Design, is_good_stage }
 import ./screening { Part }
 import ./stage { Stage }
@@ -73,8 +74,22 @@ fn offset(design: Design, stage: Stage) -> i128 {
   i128(scale) * stage.c1.value.units - i128(middle) * stage.c2.value.units
 }
 
+// The stages of a matching, in which `mates` has the index of each part's partner.
+pub fn stages_of(design: Design, parts: [Part], mates: [Size?]) -> List<Stage> {
+  claim every stage in result { is_in_best_order(design, stage) }
+
+  var stages = List<Stage>()
+  for at, mate in mates {
+    if mate is some(later) and later > at {
+      stages.push(in_best_order(design, parts[at], parts[later]))
+    }
+  }
+
+  stages
+}
+
 // Puts two parts in the order with less error, of those that fit. On a tie, the smaller is C1.
-pub fn in_best_order(design: Design, a: Part, b: Part) -> Stage {
+fn in_best_order(design: Design, a: Part, b: Part) -> Stage {
   claim is_in_best_order(design, result)
 
   (smaller, larger) = if a.value <= b.value { (a, b) } else { (b, a) }

@@ -5,15 +5,23 @@
 // whether those with no more than some error are enough. There may be millions, so they're never
 // listed.
 import bitset { BitSet }
-import ./closeness { in_best_order, is_below_middle, is_closer, is_in_best_order }
+import ./closeness { is_below_middle, is_closer, is_in_best_order, stages_of }
 import ./design { Design }
 import ./matching { Role }
 import ./screening { Part }
 import ./stage { Stage }
 
-// If there are fewer stages than were wanted, `roles` shows that there can't be more.
-// `closer_roles` shows that there would be fewer if each had less error than the worst of these.
-pub data Proposal { stages: List<Stage>, roles: List<Role>, closer_roles: List<Role> }
+pub data Proposal {
+  // These are in order from the least error to the most.
+  stages: List<Stage>,
+  // If there are fewer stages than were wanted, this shows that there can't be more.
+  roles: List<Role>,
+  // This shows that there would be fewer stages if each had less error than the worst of these.
+  closer_roles: List<Role>,
+}
+
+// The stage with the largest error, or none if there are no stages.
+pub fn Proposal.worst(self) -> Stage? { @stages.last() }
 
 // The parts have to be sorted by value.
 pub fn propose(design: Design, parts: [Part], wanted: Size) -> Proposal {
@@ -21,7 +29,7 @@ pub fn propose(design: Design, parts: [Part], wanted: Size) -> Proposal {
 
   var runs = runs_of(design, parts)
   most = matching.largest(partners(parts.size, runs, runs.map(run => run.size)))
-  var best = closest_pairs(design, parts, most.mates).first_items(wanted).list()
+  var best = stages_by_error(design, parts, most.mates).first_items(wanted).list()
 
   // With no possible stages, each part is a group by itself.
   var closer_roles = List.filled_by(parts.size, at => Role.in_group(at))
@@ -34,7 +42,7 @@ pub fn propose(design: Design, parts: [Part], wanted: Size) -> Proposal {
     limit = middle_untried(design, parts, runs) else break
     within_limit = runs.map(run => run.count(parts, stage => not is_closer(design, limit, stage)))
     found = matching.largest(partners(parts.size, runs, within_limit), earlier: found.mates)
-    stages = closest_pairs(design, parts, found.mates)
+    stages = stages_by_error(design, parts, found.mates)
     if stages.size >= best.size {
       best = stages.first_items(best.size).list()
     } else {
@@ -137,16 +145,10 @@ fn partners(part_count: Size, runs: [Run], counts: [Size]) -> List<BitSet> {
 }
 
 // A matching's stages, from the least error to the most.
-fn closest_pairs(design: Design, parts: [Part], mates: [Size?]) -> List<Stage> {
+fn stages_by_error(design: Design, parts: [Part], mates: [Size?]) -> List<Stage> {
   claim every stage in result { is_in_best_order(design, stage) }
 
-  var stages = List<Stage>()
-  for at, mate in mates {
-    if mate is some(later) and later > at {
-      stages.push(in_best_order(design, parts[at], parts[later]))
-    }
-  }
-
+  var stages = stages_of(design, parts, mates)
   stages.sort_with((a, b) => is_closer(design, a, b))
   stages
 }

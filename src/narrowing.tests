@@ -89,9 +89,15 @@ fn Small.check_search(self, wanted: Size, scale: Int = 1) {
     or (stages.size < wanted and @least_worst(@values, stages.size + 1) is none)
 
   least = @least_worst(@values, stages.size) else panic("there can't be so many stages")
+  var previous = Fraction { top: 0, bottom: 1 }
   for (c1, c2) in stages {
     own = @error_of(c1, c2) else panic("these two don't make a stage")
     expect not least.is_below(own)
+
+    // `Proposal.worst` relies on this order.
+    expect not own.is_below(previous)
+    previous = own
+
     if @error_of(c2, c1) is some(swapped) {
       expect own.is_below(swapped) or (not swapped.is_below(own) and c1 <= c2)
     }

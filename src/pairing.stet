@@ -4,9 +4,7 @@
 part proofs/pairing
 
 import bitset { BitSet }
-import ./closeness {
-  all_beat, has_less_error, in_best_order, is_closer, is_in_best_order, is_worst_of,
-}
+import ./closeness { all_beat, has_less_error, is_closer, is_in_best_order, is_worst_of, stages_of }
 import ./design { Design, is_good_stage }
 import ./matching { Role }
 import ./narrowing
@@ -76,8 +74,7 @@ pub fn closest_stages(design: Design, parts: [Part], wanted: StageCount) -> List
     panic("more stages may be possible")
   }
 
-  if not stages.is_empty() {
-    worst = found.stages[stages.size - 1]
+  if found.worst() is some(worst) {
     if not is_closest(design, parts, stages, worst, found.closer_roles) {
       panic("closer stages may be possible")
     }
@@ -118,17 +115,6 @@ fn partners(design: Design, parts: [Part]) -> List<BitSet> {
   }
 
   sets
-}
-
-fn stages_of(design: Design, parts: [Part], mates: [Size?]) -> List<Stage> {
-  var stages = List<Stage>()
-  for at, mate in mates {
-    if mate is some(later) and later > at {
-      stages.push(in_best_order(design, parts[at], parts[later]))
-    }
-  }
-
-  stages
 }
 
 fn is_buildable(design: Design, parts: [Part], stages: [Stage]) -> Bool {
