@@ -1,7 +1,7 @@
 // Sorts a bag of readings into stages, leftovers and parts that are set aside.
 part proofs/binning
 
-import ./closeness { all_beat, is_in_best_order, is_worst_of }
+import ./closeness { all_beat, is_in_closer_order, is_worst_of }
 import ./design { Design, is_good_stage, is_usable }
 import ./measurements { Reading }
 import ./pairing { StageCount, can_build, uses_no_part_twice }
@@ -97,7 +97,9 @@ spec fn are_closest(design: Design, readings: [Reading], used: Used, stages: [St
   }
 }
 
-spec fn are_best(
+// With no `wanted`, whether these are the most stages. With one, whether they are as near to that
+// many as can be, and the closest.
+spec fn are_as_wanted(
   design: Design,
   readings: [Reading],
   used: Used,
@@ -120,9 +122,9 @@ pub spec fn is_sorting_of(
 ) -> Bool {
   is_sound(design, bins)
     and is_assignment(design, readings, used, bins.stages)
-    and are_best(design, readings, used, wanted, bins.stages)
+    and are_as_wanted(design, readings, used, wanted, bins.stages)
     // This isn't in `is_sound`, which also has to hold of batches that earlier releases saved.
-    and (every stage in bins.stages { is_in_best_order(design, stage) })
+    and (every stage in bins.stages { is_in_closer_order(design, stage) })
     // Each reading is listed, and there's no room for one to be listed twice.
     and (every reading in readings { is_listed(reading, bins) })
     and 2 * bins.stages.size + bins.leftovers.size + bins.set_aside.size == readings.size
@@ -169,11 +171,12 @@ pub fn sort_into_bins(
 
 fn choose_stages(design: Design, by_value: [Part], wanted: StageCount?) -> List<Stage> {
   proved require by_value.all_distinct(part => part.number)
-  claim can_build(design, by_value, result) and are_best_of_parts(design, by_value, wanted, result)
-  claim every stage in result { is_in_best_order(design, stage) }
+  claim can_build(design, by_value, result)
+    and are_as_wanted_of_parts(design, by_value, wanted, result)
+  claim every stage in result { is_in_closer_order(design, stage) }
 
   match wanted {
     some(count) => pairing.closest_stages(design, by_value, count)
-    none => pairing.best_stages(design, by_value)
+    none => pairing.most_stages(design, by_value)
   }
 }

@@ -30,7 +30,7 @@ pub spec fn all_beat(design: Design, stages: [Stage], rival: Stage) -> Bool {
 }
 
 // If the parts fit the other way round too, that has more error, or as much and no smaller a C1.
-pub spec fn is_in_best_order(design: Design, stage: Stage) -> Bool {
+pub spec fn is_in_closer_order(design: Design, stage: Stage) -> Bool {
   swapped = Stage { c1: stage.c2, c2: stage.c1 }
   if is_good_stage(design, swapped.c1.value, swapped.c2.value) {
     has_less_error(design, stage, swapped)
@@ -76,12 +76,12 @@ fn offset(design: Design, stage: Stage) -> i128 {
 
 // The stages of a matching, in which `mates` has the index of each part's partner.
 pub fn stages_of(design: Design, parts: [Part], mates: [Size?]) -> List<Stage> {
-  claim every stage in result { is_in_best_order(design, stage) }
+  claim every stage in result { is_in_closer_order(design, stage) }
 
   var stages = List<Stage>()
   for at, mate in mates {
     if mate is some(later) and later > at {
-      stages.push(in_best_order(design, parts[at], parts[later]))
+      stages.push(in_closer_order(design, parts[at], parts[later]))
     }
   }
 
@@ -89,8 +89,8 @@ pub fn stages_of(design: Design, parts: [Part], mates: [Size?]) -> List<Stage> {
 }
 
 // Puts two parts in the order with less error, of those that fit. On a tie, the smaller is C1.
-fn in_best_order(design: Design, a: Part, b: Part) -> Stage {
-  claim is_in_best_order(design, result)
+fn in_closer_order(design: Design, a: Part, b: Part) -> Stage {
+  claim is_in_closer_order(design, result)
 
   (smaller, larger) = if a.value <= b.value { (a, b) } else { (b, a) }
   (rising, falling) = (Stage { c1: smaller, c2: larger }, Stage { c1: larger, c2: smaller })

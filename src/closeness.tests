@@ -60,7 +60,7 @@ test "products of over 128 bits that differ by 1 are told apart" {
 }
 
 fn c1_of(design: Design, smaller: Capacitance, larger: Capacitance) -> Capacitance {
-  in_best_order(design, part_of(smaller), part_of(larger)).c1.value
+  in_closer_order(design, part_of(smaller), part_of(larger)).c1.value
 }
 
 test "if both orders fit, the one with less error is used, and on a tie the smaller part is C1" {

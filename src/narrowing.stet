@@ -5,7 +5,7 @@
 // whether those with no more than some error are enough. There may be millions, so they're never
 // listed.
 import bitset { BitSet }
-import ./closeness { is_below_middle, is_closer, is_in_best_order, stages_of }
+import ./closeness { is_below_middle, is_closer, is_in_closer_order, stages_of }
 import ./design { Design }
 import ./matching { Role }
 import ./screening { Part }
@@ -25,16 +25,16 @@ pub fn Proposal.worst(self) -> Stage? { @stages.last() }
 
 // The parts have to be sorted by value.
 pub fn propose(design: Design, parts: [Part], wanted: Size) -> Proposal {
-  claim every stage in result.stages { is_in_best_order(design, stage) }
+  claim every stage in result.stages { is_in_closer_order(design, stage) }
 
   var runs = runs_of(design, parts)
   most = matching.largest(partners(parts.size, runs, runs.map(run => run.size)))
-  var best = stages_by_error(design, parts, most.mates).first_items(wanted).list()
+  var closest = stages_by_error(design, parts, most.mates).first_items(wanted).list()
 
   // With no possible stages, each part is a group by itself.
   var closer_roles = List.filled_by(parts.size, at => Role.in_group(at))
   var found = most
-  while best.last() is some(worst) {
+  while closest.last() is some(worst) {
     for edit run in runs {
       run.closer = run.count(parts, stage => is_closer(design, stage, worst))
     }
@@ -43,22 +43,22 @@ pub fn propose(design: Design, parts: [Part], wanted: Size) -> Proposal {
     within_limit = runs.map(run => run.count(parts, stage => not is_closer(design, limit, stage)))
     found = matching.largest(partners(parts.size, runs, within_limit), earlier: found.mates)
     stages = stages_by_error(design, parts, found.mates)
-    if stages.size >= best.size {
-      best = stages.first_items(best.size).list()
+    if stages.size >= closest.size {
+      closest = stages.first_items(closest.size).list()
     } else {
       for at, edit run in runs { run.too_few = within_limit[at] }
       closer_roles = found.roles
     }
   }
 
-  Proposal { stages: best, roles: most.roles, closer_roles }
+  Proposal { stages: closest, roles: most.roles, closer_roles }
 }
 
 // The possible stages with one C2, on one side of the band's middle, in order of their error. Their
 // C1s are next to each other in the list of parts, and go up or down from `middle`.
 //
 // The first `too_few` stages of all the runs are known not to be enough, and the first `closer`
-// have less error than the worst in the best answer so far. Those in between are untried.
+// have less error than the worst in the closest answer so far. Those in between are untried.
 type Run { c2: Size, middle: Size, side: Side, size: Size, too_few: Size = 0, closer: Size = 0 }
 type Side = below | above
 
@@ -146,7 +146,7 @@ fn partners(part_count: Size, runs: [Run], counts: [Size]) -> List<BitSet> {
 
 // A matching's stages, from the least error to the most.
 fn stages_by_error(design: Design, parts: [Part], mates: [Size?]) -> List<Stage> {
-  claim every stage in result { is_in_best_order(design, stage) }
+  claim every stage in result { is_in_closer_order(design, stage) }
 
   var stages = stages_of(design, parts, mates)
   stages.sort_with((a, b) => is_closer(design, a, b))

@@ -4,7 +4,9 @@
 part proofs/pairing
 
 import bitset { BitSet }
-import ./closeness { all_beat, has_less_error, is_closer, is_in_best_order, is_worst_of, stages_of }
+import ./closeness {
+  all_beat, has_less_error, is_closer, is_in_closer_order, is_worst_of, stages_of,
+}
 import ./design { Design, is_good_stage }
 import ./matching { Role }
 import ./narrowing
@@ -32,10 +34,10 @@ pub spec fn can_build(design: Design, parts: [Part], stages: [Stage]) -> Bool {
 
 // The parts' numbers have to differ. It's fastest, and pairs the closest values first, if they're
 // sorted by value.
-pub fn best_stages(design: Design, parts: [Part]) -> List<Stage> {
+pub fn most_stages(design: Design, parts: [Part]) -> List<Stage> {
   proved require parts.all_distinct(part => part.number)
   claim can_build(design, parts, result)
-  claim every stage in result { is_in_best_order(design, stage) }
+  claim every stage in result { is_in_closer_order(design, stage) }
   claim every other: List<Stage> {
     if can_build(design, parts, other) { other.size <= result.size }
   }
@@ -51,7 +53,7 @@ pub fn best_stages(design: Design, parts: [Part]) -> List<Stage> {
 pub fn closest_stages(design: Design, parts: [Part], wanted: StageCount) -> List<Stage> {
   proved require parts.all_distinct(part => part.number)
   claim can_build(design, parts, result) and result.size <= wanted
-  claim every stage in result { is_in_best_order(design, stage) }
+  claim every stage in result { is_in_closer_order(design, stage) }
   claim result.size == wanted or every other: List<Stage> {
     if can_build(design, parts, other) { other.size <= result.size }
   }

@@ -8,7 +8,7 @@ fn bag(values: [Capacitance]) -> List<Part> {
 
 // The part numbers of each stage's C1 and C2.
 fn paired(design: Design, values: [Capacitance]) -> List<(Int, Int)> {
-  best_stages(design, bag(values)).map(stage => (Int(stage.c1.number), Int(stage.c2.number)))
+  most_stages(design, bag(values)).map(stage => (Int(stage.c1.number), Int(stage.c2.number)))
 }
 
 expect paired(band(1, 1), []).is_empty() and paired(band(1, 1), [100]).is_empty()
@@ -29,12 +29,12 @@ test "a band that leaves out 1 gets more stages than pairing from the smallest u
 }
 
 // The most stages that these values, in tenths of a picofarad, can make. It tries every way.
-fn most_stages(values: [Int], makes_stage: fn(Int, Int) -> Bool) -> Int {
+fn most_by_trying(values: [Int], makes_stage: fn(Int, Int) -> Bool) -> Int {
   first = values.first() else return 0
-  var most = most_stages(values[1..], makes_stage)
+  var most = most_by_trying(values[1..], makes_stage)
   for at in 1..values.size {
     if makes_stage(first, values[at]) or makes_stage(values[at], first) {
-      most = max(most, 1 + most_stages(values[1..at] + values[at + 1..], makes_stage))
+      most = max(most, 1 + most_by_trying(values[1..at] + values[at + 1..], makes_stage))
     }
   }
 
@@ -49,7 +49,7 @@ test "as many stages are built as by trying every way" (seed: u64) {
     (high, tolerance) = (low + rng.below(25), 10 + rng.below(20))
     c1_nominal = 100 + 10 * rng.below(3)
     values = List.filled_by(rng.below(11), _ => 80 + rng.below(50))
-    makes = most_stages(values, (c1, c2) => {
+    makes = most_by_trying(values, (c1, c2) => {
       (c1 - c1_nominal).abs() * 100 <= tolerance * c1_nominal
         and (c2 - 100).abs() <= tolerance
         and low * c2 <= 100 * c1 <= high * c2
@@ -72,7 +72,7 @@ test "with a percentage too, as many stages are built as by trying every way" (s
   for _ in 0..20 {
     (c1_nominal, c2_nominal, percent) = (90 + rng.below(30), 90 + rng.below(30), rng.below(12))
     values = List.filled_by(rng.below(11), _ => 80 + rng.below(50))
-    makes = most_stages(values, (c1, c2) => {
+    makes = most_by_trying(values, (c1, c2) => {
       c1_nominal * (100 - percent) * c2
         <= 100 * c2_nominal * c1
         <= c1_nominal * (100 + percent) * c2

@@ -25,8 +25,8 @@ proof fn each_stage_takes_two(design: Design, parts: [Part], stages: [Stage]) {
   )
 }
 
-// The same as `are_best`, but among screened parts and not readings.
-spec fn are_best_of_parts(
+// The same as `are_as_wanted`, but among screened parts and not readings.
+spec fn are_as_wanted_of_parts(
   design: Design,
   parts: [Part],
   wanted: StageCount?,
