@@ -5,7 +5,9 @@ part file_format
 import csv
 import ./units { Capacitance, plainly_spaced, spells_capacitance }
 
-pub const max_lines = 5_000
+// The most parts in a batch, including carried ones. A file may have more lines than this, since
+// blank ones and its header aren't parts.
+pub const max_parts = 5_000
 
 // The most that's kept of a line's text, in bytes.
 const max_excerpt = 80
@@ -30,11 +32,11 @@ pub data Reading {
   open_quote: Int? = none,
 } where open_quote is none or (number is none and value is none)
 
-pub data TooManyLines {}
+pub data TooManyParts {}
 
 // Returns a Reading for each line, apart from blank ones and a header.
 pub fn read_file(file: [u8]) -> List<Reading> {
-  // This is README.md's number, and not `max_lines`, so that a slip there can't move the claim too.
+  // This is README.md's number, and not `max_parts`, so that a slip there can't move the claim too.
   claim fails == (part_lines(lines_in(file)).size > 5_000)
   claim if succeeds { are_readings_of(result, lines_in(file)) }
 
@@ -50,7 +52,7 @@ pub fn read_file(file: [u8]) -> List<Reading> {
   for line in text.split('\n') {
     invariant 0 <= line_number <= lines.size and _rest.remaining() == lines[line_number..]
     invariant is_first == every i in 0..line_number { is_blank(lines[i]) }
-    invariant readings.size <= max_lines
+    invariant readings.size <= max_parts
     invariant readings.map(reading => reading.line)
       == range_list(1, line_number + 1).filter(n => is_part_line(lines, n))
 
@@ -78,7 +80,7 @@ pub fn read_file(file: [u8]) -> List<Reading> {
       == readings.size + 1
     prove part_lines(lines).size > readings.size
 
-    if readings.size == max_lines { fail TooManyLines {} }
+    if readings.size == max_parts { fail TooManyParts {} }
     readings.push(read_line(line_number, line, inside))
   }
 

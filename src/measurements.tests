@@ -42,9 +42,9 @@ test "a quote with no partner, or a bad byte, spoils only its own line" {
 
 expect read_file("x".repeat(1000))[0].text == "x".repeat(80)
 
-test "a file with too many lines is refused, and not cut short" {
+test "a file with too many parts is refused, and not cut short" {
   expect read_file("part,value\n" + "1,1\n\n".repeat(5000)).size == 5000
-  expect read_file("1,1\n".repeat(5001)) fails TooManyLines {}
+  expect read_file("1,1\n".repeat(5001)) fails TooManyParts {}
 }
 
 test "any bytes between two good lines leave those as they are" (noise: List<u8>) {
@@ -193,7 +193,7 @@ fn read_each(lines: [Text]) -> List<Reading> {
 
 test "lines inside quotes count toward the limit" {
   expect read_file(`"` + "\n1,1".repeat(4999) + `"`).size == 5000
-  expect read_file(`"` + "\n1,1".repeat(5000) + `"`) fails TooManyLines {}
+  expect read_file(`"` + "\n1,1".repeat(5000) + `"`) fails TooManyParts {}
 }
 
 test "empty cells are ignored on a line of up to 100 cells, even the header" {

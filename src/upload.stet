@@ -2,7 +2,7 @@
 import error
 import multipart
 import ./design { Band, Design }
-import ./measurements { Reading, are_readings_of, lines_in, max_lines }
+import ./measurements { Reading, are_readings_of, lines_in, max_parts }
 import ./pairing { StageCount }
 import ./units { Capacitance, Percent, Ratio }
 
@@ -24,7 +24,7 @@ const text_fields: List<Text> = [
   "ratio_tolerance", "stages_wanted", "from_batch",
 ]
 
-// Fails with a 400 that names the field at fault, or with 413 if the file has too many lines.
+// Fails with a 400 that names the field at fault, or with 413 if the file has too many parts.
 pub fn read(form: multipart.Form) -> Upload {
   claim if succeeds {
     if form.file(file_field) is some(file) {
@@ -57,9 +57,9 @@ pub fn check_part_count(count: Int) {
     fail invalid(file_field, "needs a part, since from_batch has none to carry")
   }
 
-  if count > max_lines {
+  if count > max_parts {
     fail error.with_field(
-      error.new(413, "may have at most {max_lines} parts, with those carried"),
+      error.new(413, "may have at most {max_parts} parts, with those carried"),
       file_field,
     )
   }
@@ -120,7 +120,7 @@ fn read_measurements(form: multipart.Form, needs_file: Bool) -> List<Reading> {
   }
 
   readings = measurements.read_file(file.content) catch _ {
-    fail error.with_field(error.new(413, "may have at most {max_lines} parts"), file_field)
+    fail error.with_field(error.new(413, "may have at most {max_parts} parts"), file_field)
   }
 
   if needs_file and readings.is_empty() { fail invalid(file_field, "has no parts") }
