@@ -27,7 +27,7 @@ pub fn add_routes(edit router: http.Router<Text>) {
 }
 
 fn create(caller: SignedIn<Text>, request: Request, form: multipart.Form) -> Response {
-  sent = request.compute(() => upload.read(form))
+  sent = request.compute(() => Upload.from_form(form))
   stock = database.read(request, state => chains.stock_for(state, access.viewer_for(caller), sent))
 
   // This comes before the change, so that other writers don't wait for a large bag.
@@ -49,8 +49,7 @@ fn create(caller: SignedIn<Text>, request: Request, form: multipart.Form) -> Res
 fn sort(sent: Upload, stock: Stock) -> Bins {
   claim if succeeds { is_sorting_for(sent, stock, result) }
 
-  readings = stock.carried + sent.readings
-  upload.check_part_count(readings.size)
+  readings = sent.with_carried(stock.carried)
   binning.sort_into_bins(sent.design, readings, sent.stages_wanted, stock.used)
 }
 

@@ -11,7 +11,7 @@ const good_fields: List<Field> = [
 // Reads a good form, with these fields put in.
 fn upload_with(changes: [Field], file: Str? = "1,1000", more_files: [Field] = []) -> Upload {
   encoded = forms.encode(good_fields + changes, file, more_files)
-  read(multipart.read_with_files(encoded.content_type, encoded.body))
+  Upload.from_form(multipart.read_with_files(encoded.content_type, encoded.body))
 }
 
 // The status and the field of the refusal.
