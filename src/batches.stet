@@ -27,35 +27,36 @@ pub fn add_routes(edit router: http.Router<Text>) {
 }
 
 fn create(caller: SignedIn<Text>, request: Request, form: multipart.Form) -> Response {
-  sent = request.compute(() => Upload.from_form(form))
-  stock = database.read(request, state => chains.stock_for(state, access.viewer_for(caller), sent))
+  upload = request.compute(() => Upload.from_form(form))
+  stock =
+    database.read(request, state => chains.stock_for(state, access.viewer_for(caller), upload))
 
   // This comes before the change, so that other writers don't wait for a large bag.
-  bins = request.compute(() => sort(sent, stock))
+  bins = request.compute(() => sort(upload, stock))
 
   database.write(request, caller, (state, tx) => {
     writer = access.writer_for(tx)
 
     // Another request may have deleted that batch or drawn on it since it was read.
-    if sent.from_batch is some(source) { chains.check_is_last(state, writer, source) }
+    if upload.from_batch is some(source) { chains.check_is_last(state, writer, source) }
     id = tx.new_id()
-    batch = Batch(sent, bins, tx.now, stock)
+    batch = Batch(upload, bins, tx.now, stock)
     reply = Created(views.whole(id, batch))
     state.batches.insert(writer.key(id), Private(tx.user_id, batch))
     reply.respond()
   })
 }
 
-fn sort(sent: Upload, stock: Stock) -> Bins {
-  claim if succeeds { is_sorting_for(sent, stock, result) }
+fn sort(upload: Upload, stock: Stock) -> Bins {
+  claim if succeeds { is_sorting_for(upload, stock, result) }
 
-  readings = sent.with_carried(stock.carried)
-  binning.sort_into_bins(sent.design, readings, sent.stages_wanted, stock.used)
+  readings = upload.with_carried(stock.carried)
+  binning.sort_into_bins(upload.design, readings, upload.stages_wanted, stock.used)
 }
 
 type PageSize = Int where 1 <= it <= 100
 type Cursor = Text where it.is_blank() or is_next(it), "must be the `next` of an earlier page"
-data Wanted is http.Query { from: Cursor = "", limit: PageSize = 50 }
+data PageQuery is http.Query { from: Cursor = "", limit: PageSize = 50 }
 
 // The store starts again from the first page if it's given anything but one of its cursors, and has
 // no way to ask. Each is four bytes of its own and then a batch's id, in base64.
@@ -65,11 +66,11 @@ fn is_next(text: Str) -> Bool {
 }
 
 // Ids rise with time, so this lists the newest first.
-fn list(caller: SignedIn<Text>, request: Request, wanted: Wanted) -> BatchList {
+fn list(caller: SignedIn<Text>, request: Request, query: PageQuery) -> BatchList {
   database.read(request, state => {
     viewer = access.viewer_for(caller)
     rows = state.batches.all().under(viewer.builder()).reversed()
-    page = rows.page(wanted.from, wanted.limit, ((_, id), stored) => {
+    page = rows.page(query.from, query.limit, ((_, id), stored) => {
       views.summary(id, try access.read_batch(viewer, stored))
     })
 

@@ -35,24 +35,24 @@ spec fn is_used_in_chain(state: State, viewer: Viewer, id: Str, number: Int) -> 
 }
 
 // What this upload takes from the batch that it draws on. It stays true while that batch exists.
-pub fn stock_for(state: State, viewer: Viewer, sent: Upload) -> Stock {
-  claim if succeeds and sent.from_batch is some(source) {
+pub fn stock_for(state: State, viewer: Viewer, upload: Upload) -> Stock {
+  claim if succeeds and upload.from_batch is some(source) {
     back_from(state, viewer, source, 0) is some(batch)
       and are_carried_from(result.carried, batch.bins)
-      and every reading in result.carried + sent.readings {
+      and every reading in result.carried + upload.readings {
         if reading.number is some(number) {
           result.used.has(number) == is_used_in_chain(state, viewer, source, number)
         }
       }
   }
 
-  claim if sent.from_batch is none {
+  claim if upload.from_batch is none {
     succeeds and result.carried.is_empty() and result.used.is_empty()
   }
 
-  id = sent.from_batch else return Stock {}
+  id = upload.from_batch else return Stock {}
   carried = carrying.carried_from(access.batch(state, viewer, id).bins)
-  numbers = (carried + sent.readings).filter_map(reading => reading.number)
+  numbers = (carried + upload.readings).filter_map(reading => reading.number)
   Stock { carried, used: used_among(state, viewer, id, Set.of(numbers)) }
 }
 

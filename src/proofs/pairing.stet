@@ -40,30 +40,30 @@ proof fn stages_use_up_roles(
   parts: [Part],
   roles: [Role],
   stages: [Stage],
-  wanted: Role,
+  counted: Role,
 ) {
   require roles.size == parts.size, can_build(design, parts, stages)
-  claim stages.count(stage => role_of(parts, roles, stage.c1) == wanted)
-      + stages.count(stage => role_of(parts, roles, stage.c2) == wanted)
-    <= roles.count(role => role == wanted)
+  claim stages.count(stage => role_of(parts, roles, stage.c1) == counted)
+      + stages.count(stage => role_of(parts, roles, stage.c2) == counted)
+    <= roles.count(role => role == counted)
   decreases stages.size
 
   last = stages.last() else return
   earlier = stages[..stages.size - 1]
-  unwanted: Role = if wanted is :hub { :in_group(0) } else { :hub }
+  uncounted: Role = if counted is :hub { :in_group(0) } else { :hub }
   remaining = roles
-    .with_item_at(parts.find(last.c1) else 0, unwanted)
-    .with_item_at(parts.find(last.c2) else 0, unwanted)
-  stages_use_up_roles(design, parts, remaining, earlier, wanted)
+    .with_item_at(parts.find(last.c1) else 0, uncounted)
+    .with_item_at(parts.find(last.c2) else 0, uncounted)
+  stages_use_up_roles(design, parts, remaining, earlier, counted)
   count_same(
     earlier,
-    stage => role_of(parts, roles, stage.c1) == wanted,
-    stage => role_of(parts, remaining, stage.c1) == wanted,
+    stage => role_of(parts, roles, stage.c1) == counted,
+    stage => role_of(parts, remaining, stage.c1) == counted,
   )
   count_same(
     earlier,
-    stage => role_of(parts, roles, stage.c2) == wanted,
-    stage => role_of(parts, remaining, stage.c2) == wanted,
+    stage => role_of(parts, roles, stage.c2) == counted,
+    stage => role_of(parts, remaining, stage.c2) == counted,
   )
 }
 
