@@ -1,6 +1,6 @@
 // Reads a measurement file, which has a part's number and its value on each line. Each line is read
 // by itself, unless it's inside a pair of quotes, as the lines of a spreadsheet's note are.
-part file_format
+part file_format, proofs/measurements
 
 import csv
 import ./units { Capacitance, plainly_spaced, spells_capacitance }
@@ -43,31 +43,19 @@ pub fn read_file(file: [u8]) -> List<Reading> {
   decoded = file.utf8_lossy()
   text = decoded.trim_prefix(byte_order_mark).replace("\r\n", "\n").replace("\r", "\n")
   spec lines = lines_in(file)
-  prove odd_count(text.bytes.parts('\n')) == odd_count(lines) by {
-    prove identical(text.bytes.parts('\n'), lines)
-  }
+  prove identical(text.bytes.parts('\n'), lines)
 
+  odd_lines = odd_lines_in(text)
   var readings = List<Reading>(), line_number = 0, is_first = true
-  var odd_lines_left = count_odd_lines(text), open_quote: Int? = none
   for line in text.split('\n') {
     invariant 0 <= line_number <= lines.size and _rest.remaining() == lines[line_number..]
     invariant is_first == every i in 0..line_number { is_blank(lines[i]) }
     invariant readings.size <= max_parts
     invariant readings.map(reading => reading.line)
       == range_list(1, line_number + 1).filter(n => is_part_line(lines, n))
-
-    // Each reading so far is right, and `open_quote` is the one for the next line.
     invariant every reading in readings { is_reading_of(reading, lines) }
-    invariant odd_lines_left == odd_count(lines) - odd_count(lines[..line_number])
-    invariant is_open_quote_for(open_quote, lines, line_number + 1)
 
     line_number += 1
-    inside = open_quote
-    if has_odd_quotes(line) {
-      odd_lines_left -= 1
-      open_quote = if inside is none and odd_lines_left > 0 { line_number } else { none }
-    }
-
     if line.is_blank() { continue }
     is_skipped = is_first and is_header(line)
     is_first = false
@@ -81,27 +69,40 @@ pub fn read_file(file: [u8]) -> List<Reading> {
     prove part_lines(lines).size > readings.size
 
     if readings.size == max_parts { fail TooManyParts {} }
-    readings.push(read_line(line_number, line, inside))
+    readings.push(read_line(line_number, line, open_quote_for(line_number, odd_lines)))
   }
 
   readings
 }
 
-fn has_odd_quotes(line: Str) -> Bool {
-  claim result == is_odd_line(line)
+// The numbers of the lines that have an odd number of quotes, in order.
+fn odd_lines_in(text: Str) -> List<Int> {
+  spec lines = text.bytes.parts('\n')
+  claim are_odd_lines_of(result, lines)
 
-  line.bytes.count(c => c == '"') % 2 == 1
-}
-
-fn count_odd_lines(text: Str) -> Int {
-  claim result == odd_count(text.bytes.parts('\n'))
-
-  var count = 0
+  var odd_lines = List<Int>(), number = 0
   for line in text.split('\n') {
-    if has_odd_quotes(line) { count += 1 }
+    invariant 0 <= number <= lines.size and _rest.remaining() == lines[number..]
+    invariant are_odd_lines_of(odd_lines, lines[..number])
+
+    number += 1
+    if line.bytes.count(c => c == '"') % 2 == 1 { odd_lines.push(number) }
   }
 
-  count
+  odd_lines
+}
+
+// The odd lines pair off from the top. If this line is after the first of a pair, and not after the
+// second, this returns the first.
+fn open_quote_for(number: Int, odd_lines: [Int]) -> Int? {
+  claim every lines: List<List<u8>> {
+    if are_odd_lines_of(odd_lines, lines) and 1 <= number <= lines.size {
+      is_open_quote_for(result, lines, number)
+    }
+  }
+
+  above = odd_lines.partition_point(odd => odd < number)
+  if above % 2 == 1 and above < odd_lines.size { odd_lines[above - 1] } else { none }
 }
 
 // Only this header is skipped. Any other might be a mistyped part, so it's listed as unreadable.
@@ -130,7 +131,8 @@ fn read_line(line: Int, text: Str, open_quote: Int?) -> Reading {
 
 fn read_number(cell: Str) -> PartNumber? { PartNumber.of(try cell.parse_digits(10)) }
 
-// There's no `second` if anything follows it, since that may be the decimals of "7,100,5".
+// There's no `second` if a later cell holds anything but spaces, since that may be the decimals of
+// "7,100,5".
 data Cells { first: Text, second: Text? }
 
 // A line that isn't valid CSV has no `second` either, but its first cell may still name the part.
