@@ -45,34 +45,58 @@ pub fn read_file(file: [u8]) -> List<Reading> {
   spec lines = lines_in(file)
   prove identical(text.bytes.parts('\n'), lines)
 
+  to_read = lines_of_parts(text)
   odd_lines = odd_lines_in(text)
-  var readings = List<Reading>(), line_number = 0, is_first = true
-  for line in text.split('\n') {
-    invariant 0 <= line_number <= lines.size and _rest.remaining() == lines[line_number..]
-    invariant is_first == every i in 0..line_number { is_blank(lines[i]) }
-    invariant readings.size <= max_parts
-    invariant readings.map(reading => reading.line)
-      == range_list(1, line_number + 1).filter(n => is_part_line(lines, n))
-    invariant every reading in readings { is_reading_of(reading, lines) }
+  to_read.map(line => {
+    open_quote = open_quote_for(line.number, odd_lines)
+    proof pairs_are_found(lines, odd_lines, line.number, open_quote)
+    read_line(line.number, line.text, open_quote)
+  })
+}
 
-    line_number += 1
-    if line.is_blank() { continue }
-    is_skipped = is_first and is_header(line)
-    is_first = false
-    if is_skipped { continue }
+data Line { number: Int, text: Str }
 
-    // This line's number comes next among those of all the parts, so there's one more at least.
-    prove range_list(1, lines.size + 1)
-      == range_list(1, line_number + 1) + range_list(line_number + 1, lines.size + 1)
-    prove range_list(1, line_number + 1).filter(n => is_part_line(lines, n)).size
-      == readings.size + 1
-    prove part_lines(lines).size > readings.size
-
-    if readings.size == max_parts { fail TooManyParts {} }
-    readings.push(read_line(line_number, line, open_quote_for(line_number, odd_lines)))
+// The lines that are meant as parts, which is all but blank ones and a header.
+fn lines_of_parts(text: Str) -> List<Line> {
+  spec lines = text.bytes.parts('\n')
+  claim fails == (part_lines(lines).size > max_parts)
+  claim if succeeds { result.map(line => line.number) == part_lines(lines) }
+  claim if succeeds {
+    every line in result { is_line_of(line, lines) }
   }
 
-  readings
+  // That's enough for a header and one part too many.
+  var found = first_filled_lines(text, max_parts + 2)
+  proof only_a_header_is_left_out(lines, lines.size)
+  if found.first() is some(first) and is_header(first.text) { found.remove(0) }
+  if found.size > max_parts { fail TooManyParts {} }
+  found
+}
+
+// The first `count` lines that aren't blank, or all of them if there are fewer.
+fn first_filled_lines(text: Str, count: Size) -> List<Line> {
+  spec lines = text.bytes.parts('\n')
+  spec filled = filled_lines(lines, lines.size)
+  claim result.map(line => line.number) == filled[..min(count, filled.size)]
+  claim every line in result { is_line_of(line, lines) }
+
+  var found = List<Line>(), number = 0
+  for line in text.split('\n') {
+    invariant 0 <= number <= lines.size and _rest.remaining() == lines[number..]
+    invariant found.size <= count and found.map(it => it.number) == filled_lines(lines, number)
+    invariant every it in found { is_line_of(it, lines) }
+
+    if found.size == count {
+      prove range_list(1, lines.size + 1)
+        == range_list(1, number + 1) + range_list(number + 1, lines.size + 1)
+      break
+    }
+
+    number += 1
+    if not line.is_blank() { found.push(Line { number, text: line }) }
+  }
+
+  found
 }
 
 // The numbers of the lines that have an odd number of quotes, in order.
@@ -95,11 +119,7 @@ fn odd_lines_in(text: Str) -> List<Int> {
 // The odd lines pair off from the top. If this line is after the first of a pair, and not after the
 // second, this returns the first.
 fn open_quote_for(number: Int, odd_lines: [Int]) -> Int? {
-  claim every lines: List<List<u8>> {
-    if are_odd_lines_of(odd_lines, lines) and 1 <= number <= lines.size {
-      is_open_quote_for(result, lines, number)
-    }
-  }
+  claim is_pair_start_for(result, odd_lines, number)
 
   above = odd_lines.partition_point(odd => odd < number)
   if above % 2 == 1 and above < odd_lines.size { odd_lines[above - 1] } else { none }
