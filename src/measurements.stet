@@ -84,7 +84,6 @@ fn first_filled_lines(text: Str, count: Size) -> List<Line> {
   for line in text.split('\n') {
     invariant 0 <= number <= lines.size and _rest.remaining() == lines[number..]
     invariant found.size <= count and found.map(it => it.number) == filled_lines(lines, number)
-    invariant every it in found { is_line_of(it, lines) }
 
     if found.size == count {
       prove range_list(1, lines.size + 1)

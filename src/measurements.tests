@@ -45,6 +45,7 @@ expect read_file("x".repeat(1000))[0].text == "x".repeat(80)
 test "a file with too many parts is refused, and not cut short" {
   expect read_file("part,value\n" + "1,1\n\n".repeat(5000)).size == 5000
   expect read_file("1,1\n".repeat(5001)) fails TooManyParts {}
+  expect read_file("part,value\n" + "1,1\n".repeat(5001)) fails TooManyParts {}
 }
 
 test "any bytes between two good lines leave those as they are" (noise: List<u8>) {
