@@ -58,8 +58,8 @@ None.
   characters and of bytes that aren't UTF-8. A carried part's text is empty.
 - Without `stages_wanted`, any assignment with the most stages may be chosen, however far it is from
   the band's middle. With it, only the largest error counts.
-- Stages are in order of their smaller value. Among leftovers and parts set aside, carried parts come
-  first, by number, and then the rest in the file's order.
+- Stages are in order of their smaller value. Among leftovers and parts set aside, carried parts
+  come first, by number, and then the rest in the file's order.
 - A batch with no stages is still saved, so that its reasons can be read.
 
 ### Requests
@@ -75,6 +75,6 @@ None.
 - A request that's too large gets 413, and someone else's batch gets 404 on every route.
 - For a day after an upload, any other with the same `idempotency-key` saves nothing, and gets 409.
 - Deleting the last batch of a chain frees the parts in its stages.
-- A `next` still works after its batch is deleted. A `from` that's blank gives the first page, and so
-  does a `next` that wasn't given to me, such as another builder's. Anything without the form of a
-  `next`, such as a batch's id, gets a 400 that names `from`.
+- A `next` still works after its batch is deleted. A `from` that's blank gives the first page, and
+  so does a `next` that wasn't given to me, such as another builder's. Anything without the form of
+  a `next`, such as a batch's id, gets a 400 that names `from`.
